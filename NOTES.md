@@ -1,0 +1,18 @@
+# Notes
+
+## Open questions
+- **Does "keys of any ordered type" include floats?** Stet orders floats, but lets none of its maps
+  take one as a key, since a NaN isn't equal to itself. So a key may be any ordered type that holds
+  no float. To keep a score for each float, use `x.ordered_bits()`, which has the same order.
+- **Is a key's score "as of the latest event" read at that key's latest event, or the latest of
+  all?** It's the latest of all, so that two keys' scores can be compared.
+
+## Rules that must always hold
+1. An event counts half as much for every half-life that has passed since it happened.
+2. The same events give the same answers, up to rounding, whatever order they arrive in.
+3. Looking at a value never changes it, or any later answer.
+4. Running for a long time, falling silent for a long time or being given huge values never spoils
+   an accumulator, and an average never lies outside the values that it was given.
+5. An event that's refused changes nothing, and no good event is refused.
+6. One key's events never count toward another's score, and a key is only dropped when I ask.
+7. An accumulator never grows or slows down, however many events it has seen.

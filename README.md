@@ -1,0 +1,3 @@
+# decay
+
+Averages, event rates and per-key scores that fade with a half-life of your choice.
