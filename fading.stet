@@ -1,0 +1,67 @@
+// A sum whose terms each halve with every half-life that passes. All of the package's arithmetic on
+// time is here.
+//
+// The usual way to keep such a sum is to multiply it by a decay factor at each event. That rounds
+// once for each gap between events, so its answer drifts and depends on their order. Here time is
+// cut into periods of one half-life, counted from 1970, and the sum is held as of the start of one
+// of them, the reference. Moving the reference by whole periods only changes a float's exponent,
+// which is exact, and what an event contributes doesn't depend on the events that came before it.
+
+pub type HalfLife = Duration where it > 0s
+pub type Finite = F64 where it.is_finite()
+
+// A count of half-lives since 1970. A Moment is at most 2^59 of the shortest half-lives from then.
+type Period = Int where -(1 << 59) <= it <= 1 << 59
+
+// A Period, shifted by as much as a float's exponent can be.
+type Reference = Int where no_reference <= it <= (1 << 59) + 1100
+
+const no_reference = -(1 << 59) - 1100
+
+// A time, as the period that it's in, and the weight that an event at that time has in comparison
+// with one at the period's start.
+pub type Position { period: Period, weight: F64 } where 1.0 <= weight <= 2.0
+
+pub fn Position.new(time: Moment, half_life: HalfLife) -> Position {
+  length = half_life.micros()
+  elapsed = time.micros().floor_mod(length)
+  Position { period: time.micros().floor_div(length), weight: (F64(elapsed) / F64(length)).exp2() }
+}
+
+// The sum is `high + low` as of the start of the period `reference`. `low` collects what rounding
+// drops from `high`, so that the error doesn't build up over billions of events.
+//
+// The reference is far enough ahead that every term has faded to at most 2 by then. So it's later
+// for a larger term, and neither time nor huge amounts can make the sum overflow.
+pub type Sum { reference: Reference = no_reference, high: F64 = 0.0, low: F64 = 0.0 }
+
+pub fn Sum.new() -> Sum { Sum {} }
+
+pub fn Sum.add(edit self, at: Position, amount: Finite) {
+  // Zero has no exponent. Moving the reference for it could only wipe out smaller terms.
+  if amount == 0.0 { return }
+
+  (fraction, exponent) = amount.frexp()
+  faded_by = at.period + exponent
+  if faded_by > @reference {
+    @high = @high.ldexp(@reference - faded_by)
+    @low = @low.ldexp(@reference - faded_by)
+    @reference = faded_by
+  }
+
+  (total, error) = two_sum(@high, (fraction * at.weight).ldexp(faded_by - @reference))
+  @high = total
+  @low += error
+}
+
+// Returns the sum as of a time. It's infinite if it's too large for a float at that time.
+pub fn Sum.value(self, at: Position) -> F64 {
+  ((@high + @low) / at.weight).ldexp(@reference - at.period)
+}
+
+// Returns the rounded sum and exactly what the rounding lost (Knuth's TwoSum).
+fn two_sum(a: F64, b: F64) -> (F64, F64) {
+  total = a + b
+  from_b = total - a
+  (total, (a - (total - from_b)) + (b - from_b))
+}

@@ -1,0 +1,54 @@
+fn position(seconds: Int) -> Position { Position(Moment.from_seconds(seconds), 10s) }
+
+test "a term halves exactly with each half-life, on either side of 1970" {
+  start = each(-25, -10, -3, 0, 7, 1_800_000_003)
+  var sum = Sum()
+  sum.add(position(start), 8.0)
+  expect sum.value(position(start)) == 8.0
+  expect sum.value(position(start + 10)) == 4.0
+  expect sum.value(position(start + 40)) == 0.5
+  expect sum.value(position(start + 5)).is_near(8.0 / 2.0.sqrt(), 1e-14)
+}
+
+test "an empty sum is zero at any time" (time: Moment, half_life: HalfLife) {
+  expect Sum().value(Position(time, half_life)) == 0.0
+}
+
+test "a very old term vanishes, whether it arrives first or last" {
+  var sum = Sum()
+  for time in each([0, 100_000], [100_000, 0]) { sum.add(position(time), 3.0) }
+  expect sum.value(position(100_000)) == 3.0
+  expect sum.value(position(200_000)) == 0.0
+}
+
+test "a sum that's too large for a float comes back as it fades" {
+  var sum = Sum()
+  for _ in 0..4 { sum.add(position(0), F64.max_value()) }
+  expect sum.value(position(0)) == F64.infinity()
+  expect sum.value(position(20)) == F64.max_value()
+}
+
+test "the smallest float survives a zero" {
+  smallest = F64.from_bits(1)
+  var sum = Sum()
+  for amount in [smallest, 0.0, smallest] { sum.add(position(7), amount) }
+  expect sum.value(position(7)) == 2.0 * smallest
+}
+
+test "terms that are each too small to change a float still add up" {
+  var sum = Sum()
+  sum.add(position(0), 1e17)
+  for _ in 0..1600 { sum.add(position(0), 1.0) }
+  expect sum.value(position(0)) == 1e17 + 1600.0
+}
+
+test "the shortest half-life works at both ends of time" {
+  first = Position(Moment.epoch() - (1 << 59) * 1us, 1us)
+  last = Position(Moment.epoch() + (1 << 59) * 1us, 1us)
+  var sum = Sum()
+  sum.add(first, F64.from_bits(1))
+  expect sum.value(first) == F64.from_bits(1)
+  sum.add(last, F64.max_value())
+  sum.add(first, F64.max_value())
+  expect sum.value(last) == F64.max_value()
+}
