@@ -59,6 +59,11 @@ pub fn Sum.value(self, at: Position) -> F64 {
   ((@high + @low) / at.weight).ldexp(@reference - at.period)
 }
 
+// Two sums fade alike, so their ratio is the same at any time, even once both would read as zero.
+pub fn Sum.divided_by(self, divisor: Sum) -> F64 {
+  ((@high + @low) / (divisor.high + divisor.low)).ldexp(@reference - divisor.reference)
+}
+
 // Returns the rounded sum and exactly what the rounding lost (Knuth's TwoSum).
 fn two_sum(a: F64, b: F64) -> (F64, F64) {
   total = a + b

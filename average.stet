@@ -1,0 +1,51 @@
+part of decay
+
+// A weighted average, in which a value's weight starts at 1 and halves with every half-life.
+pub type Average {
+  pub readonly half_life: HalfLife,
+  pub readonly latest: Moment? = none,  // The time of the latest event, if there has been one.
+  weighted_values: Sum = Sum(),
+  weights: Sum = Sum(),
+  lowest: F64 = F64.infinity(),
+  highest: F64 = -F64.infinity(),
+}
+
+pub fn Average.new(half_life: HalfLife) -> Average { Average { half_life } }
+
+// Records a value that was seen at a time, which may be before the latest event's.
+pub fn Average.add(edit self, time: Moment, value: F64) fails NotFinite {
+  amount = finite(value)
+  position = Position(time, @half_life)
+  @weighted_values.add(position, amount)
+  @weights.add(position, 1.0)
+  @lowest = min(@lowest, value)
+  @highest = max(@highest, value)
+  @latest = later_of(@latest, time)
+}
+
+// Returns the average, or none if nothing has been added.
+pub fn Average.value(self) -> F64? {
+  if @latest is none { return none }
+
+  // The true average is in this range. Rounding could take the quotient just outside it, which
+  // would make a steady value wobble, or turn the largest floats into infinity.
+  @weighted_values.divided_by(@weights).clamp(@lowest, @highest)
+}
+
+// All the weights fade together, so the average stays the same until there's another event.
+// `weight_at` tells how stale it has become.
+pub fn Average.value_at(self, time: Moment) -> F64? fails TooEarly {
+  refuse_if_early(time, @latest)
+  @value()
+}
+
+// Returns the total weight, which is how many fresh values the average is worth.
+pub fn Average.weight(self) -> F64 {
+  latest = @latest else return 0.0
+  @weights.value(Position(latest, @half_life))
+}
+
+pub fn Average.weight_at(self, time: Moment) -> F64 fails TooEarly {
+  refuse_if_early(time, @latest)
+  @weights.value(Position(time, @half_life))
+}

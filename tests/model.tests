@@ -1,0 +1,38 @@
+// A slow model, written from the spec's words. It keeps every event, and calls none of the
+// package's code.
+import math
+
+pub data Event { time: Moment, value: F64 }
+
+// An event that's generated close enough to the others for all of them to matter.
+pub data Nearby { step: i16, tenths: i16 }
+
+pub fn at(seconds: Int) -> Moment { Moment.from_seconds(seconds) }
+
+// Spreads events over 65 half-lives or less around `origin`.
+pub fn Nearby.event(self, origin: Moment, half_life: Duration) -> Event {
+  Event {
+    time: origin + (half_life / 1000) * Int(@step) + Int(@step) / 1000 * 1us,
+    value: F64(@tenths) / 10.0,
+  }
+}
+
+pub fn latest(events: [Event]) -> Moment? { events.map(event => event.time).max() }
+
+// Each event counts half as much for every half-life that has passed since it happened.
+pub fn total(events: [Event], half_life: Duration, now: Moment) -> F64 {
+  math.exact_sum(events.map(event => {
+    event.value * 0.5.pow(F64((now - event.time).micros()) / F64(half_life.micros()))
+  }))
+}
+
+pub fn weight(events: [Event], half_life: Duration, now: Moment) -> F64 {
+  total(events.map(event => Event { ..event, value: 1.0 }), half_life, now)
+}
+
+// How far a total may be from the model's. Values can cancel, so rounding is measured against their
+// magnitudes. Most of this is for the model, which rounds an age of up to 1,000 half-lives.
+pub fn tolerance(events: [Event], half_life: Duration, now: Moment) -> F64 {
+  magnitudes = events.map(event => Event { ..event, value: event.value.abs() })
+  2e-13 * total(magnitudes, half_life, now) + 1e-300
+}
