@@ -6,7 +6,7 @@
 
 pub module
 
-part average
+part average, rate
 
 import ./fading { Finite, Position, Sum }
 

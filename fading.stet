@@ -55,8 +55,12 @@ pub fn Sum.add(edit self, at: Position, amount: Finite) {
 }
 
 // Returns the sum as of a time. It's infinite if it's too large for a float at that time.
-pub fn Sum.value(self, at: Position) -> F64 {
-  ((@high + @low) / at.weight).ldexp(@reference - at.period)
+pub fn Sum.value(self, at: Position) -> F64 { @value_times(1.0, at) }
+
+// The factor goes in before the exponent does, so the product is right even if the sum alone would
+// be too large or too small for a float.
+pub fn Sum.value_times(self, factor: F64, at: Position) -> F64 {
+  ((@high + @low) / at.weight * factor).ldexp(@reference - at.period)
 }
 
 // Two sums fade alike, so their ratio is the same at any time, even once both would read as zero.

@@ -1,0 +1,39 @@
+part of decay
+
+const ln_2 = 2.0.ln()
+
+// How many events happen each second, or how much of something that they carry, such as bytes.
+//
+// The time before the first event counts as silence, so a steady stream reads as half of its rate
+// after one half-life, and 97% of it after five.
+pub type Rate {
+  pub readonly half_life: HalfLife,
+  pub readonly latest: Moment? = none,  // The time of the latest event, if there has been one.
+  amounts: Sum = Sum(),
+}
+
+pub fn Rate.new(half_life: HalfLife) -> Rate { Rate { half_life } }
+
+// Records an event at a time, which may be before the latest event's. It counts as `amount` events.
+pub fn Rate.add(edit self, time: Moment, amount: F64 = 1.0) fails NotFinite {
+  @amounts.add(Position(time, @half_life), finite(amount))
+  @latest = later_of(@latest, time)
+}
+
+// Returns the rate just after the latest event, or 0 if there have been none. Only `per_second_at`
+// shows that events have stopped.
+pub fn Rate.per_second(self) -> F64 {
+  latest = @latest else return 0.0
+  @as_of(latest)
+}
+
+pub fn Rate.per_second_at(self, time: Moment) -> F64 fails TooEarly {
+  refuse_if_early(time, @latest)
+  @as_of(time)
+}
+
+// The area under one event's fading weight is half_life / ln 2. So that's the sum at which a stream
+// of one event a second settles.
+fn Rate.as_of(self, time: Moment) -> F64 {
+  @amounts.value_times(ln_2 / @half_life.float_seconds(), Position(time, @half_life))
+}
