@@ -6,7 +6,7 @@
 
 pub module
 
-part average, rate
+part average, rate, scores
 
 import ./fading { Finite, Position, Sum }
 

@@ -1,0 +1,40 @@
+part of decay
+
+// A score for each key, which is the sum of the key's amounts, each halved for every half-life that
+// has passed since. All the keys are read as of one time, so that their scores can be compared.
+pub type Scores<K: Key + Ordered + Copy + Owned> {
+  pub readonly half_life: HalfLife,
+  pub readonly latest: Moment? = none,  // The time of the latest event for any key.
+  sums: Map<K, Sum> = Map(),
+}
+
+pub fn Scores.new(half_life: HalfLife) -> Scores<K> { Scores { half_life } }
+
+// Adds an amount to a key's score at a time, which may be before the latest event's. A negative
+// amount lowers the score.
+pub fn Scores.add(edit self, key: read K, time: Moment, amount: F64 = 1.0) fails NotFinite {
+  term = finite(amount)
+  @sums.get_or_insert(key, Sum()).add(Position(time, @half_life), term)
+  @latest = later_of(@latest, time)
+}
+
+// Returns a key's score as of the latest event for any key. An unknown key's is 0.
+pub fn Scores.score(self, key: read K) -> F64 {
+  latest = @latest else return 0.0
+  @as_of(key, latest)
+}
+
+pub fn Scores.score_at(self, key: read K, time: Moment) -> F64 fails TooEarly {
+  refuse_if_early(time, @latest)
+  @as_of(key, time)
+}
+
+// Returns whether a key is being kept, even if its score has faded to 0.
+pub fn Scores.has(self, key: read K) -> Bool { @sums.has(key) }
+
+pub fn Scores.key_count(self) -> Size { @sums.size }
+
+fn Scores.as_of(self, key: read K, time: Moment) -> F64 {
+  sum = @sums.get(key) else return 0.0
+  sum.value(Position(time, @half_life))
+}
