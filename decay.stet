@@ -8,6 +8,7 @@ pub module
 
 part average, rate, scores
 
+import sorted
 import ./fading { Finite, Position, Sum }
 
 // Any positive Duration. For one that comes from a setting, `HalfLife.of(duration)` tests it.

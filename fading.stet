@@ -68,6 +68,18 @@ pub fn Sum.divided_by(self, divisor: Sum) -> F64 {
   ((@high + @low) / (divisor.high + divisor.low)).ldexp(@reference - divisor.reference)
 }
 
+// Sums with one half-life fade alike, so their order is the same at any time. A larger sum has a
+// larger Standing, even if both would read as zero or as infinity.
+pub data Standing { sign: Int, signed_exponent: Int, fraction: F64 }
+
+Standing is Ordered
+
+pub fn Sum.standing(self) -> Standing {
+  (fraction, exponent) = (@high + @low).frexp()
+  sign = Int(fraction > 0.0) - Int(fraction < 0.0)
+  Standing { sign, signed_exponent: sign * (@reference + exponent), fraction }
+}
+
 // Returns the rounded sum and exactly what the rounding lost (Knuth's TwoSum).
 fn two_sum(a: F64, b: F64) -> (F64, F64) {
   total = a + b

@@ -8,6 +8,8 @@ pub type Scores<K: Key + Ordered + Copy + Owned> {
   sums: Map<K, Sum> = Map(),
 }
 
+pub data Ranked<K> { key: K, score: F64 }
+
 pub fn Scores.new(half_life: HalfLife) -> Scores<K> { Scores { half_life } }
 
 // Adds an amount to a key's score at a time, which may be before the latest event's. A negative
@@ -29,6 +31,19 @@ pub fn Scores.score_at(self, key: read K, time: Moment) -> F64 fails TooEarly {
   @as_of(key, time)
 }
 
+// Returns the `count` keys with the highest scores, best first, or all of them if there are fewer.
+// Of two keys that tie, the lesser comes first. The order is the same at any later time, even after
+// the scores have faded to 0. This looks at every key.
+pub fn Scores.top(self, count: Size) -> List<Ranked<K>> {
+  latest = @latest else return []
+  @top_as_of(count, latest)
+}
+
+pub fn Scores.top_at(self, count: Size, time: Moment) -> List<Ranked<K>> fails TooEarly {
+  refuse_if_early(time, @latest)
+  @top_as_of(count, time)
+}
+
 // Returns whether a key is being kept, even if its score has faded to 0.
 pub fn Scores.has(self, key: read K) -> Bool { @sums.has(key) }
 
@@ -37,4 +52,17 @@ pub fn Scores.key_count(self) -> Size { @sums.size }
 fn Scores.as_of(self, key: read K, time: Moment) -> F64 {
   sum = @sums.get(key) else return 0.0
   sum.value(Position(time, @half_life))
+}
+
+fn Scores.top_as_of(self, count: Size, time: Moment) -> List<Ranked<K>> {
+  // Keys are ranked by their indexes in the map, so that only the winners are copied.
+  entries = List.filled_by(@sums.size, index => (@sums.value_at(index).standing(), index))
+  best = sorted.smallest(entries, count, ((a, a_index), (b, b_index)) => {
+    if a == b { @sums.key_at(a_index) < @sums.key_at(b_index) } else { a > b }
+  })
+
+  position = Position(time, @half_life)
+  best.map(((_, index)) => {
+    Ranked { key: @sums.key_at(index), score: @sums.value_at(index).value(position) }
+  })
 }

@@ -1,0 +1,71 @@
+import decay { HalfLife, Ranked, Scores, TooEarly }
+import ./model { Event, Nearby, at }
+
+fn order_of(scores: Scores<Int>) -> List<Int> { scores.top(scores.key_count()).map(row => row.key) }
+
+test "recent plays outrank more plays from long ago" {
+  var songs = Scores<Text>.new(10s)
+  for _ in 0..4 { songs.add("jig", at(0)) }
+  songs.add("reel", at(30))
+  songs.add("air", at(10))
+  expect songs.top(2) == [Ranked { key: "reel", score: 1.0 }, Ranked { key: "jig", score: 0.5 }]
+  expect songs.top_at(1, at(40)) == [Ranked { key: "reel", score: 0.5 }]
+  expect songs.top_at(1, at(29)) fails TooEarly { time: at(29), latest: at(30) }
+}
+
+test "the count can be zero, or far more than there are keys" {
+  var scores = Scores<Int>.new(10s)
+  expect scores.top(3).is_empty() and scores.top_at(3, at(0)).is_empty()
+  scores.add(7, at(0))
+  expect scores.top(0).is_empty() and scores.top(1 << 48).size == 1
+}
+
+test "ties go to the lesser key, whichever arrived first" {
+  var scores = Scores<Int>.new(10s)
+  for key in each([1, 2, 3], [3, 2, 1], [2, 3, 1]) { scores.add(key, at(4)) }
+  scores.add(0, at(-6), 2.0)
+  expect order_of(scores) == [0, 1, 2, 3]
+}
+
+test "zero ranks below every positive score, and above every negative one" {
+  var scores = Scores<Int>.new(10s)
+  for key, amount in [-100.0, -3.0, -2.0, -1e-300, 0.0, 1e-300, 2.0, 3.0] {
+    scores.add(key, at(-5), amount)
+  }
+
+  // This one cancels out, and so ties with key 4.
+  scores.add(8, at(-5), 9.0)
+  scores.add(8, at(-5), -9.0)
+  expect order_of(scores) == [7, 6, 5, 4, 8, 3, 2, 1, 0]
+}
+
+test "scores that read as zero or as infinity keep their true order" {
+  var scores = Scores<Int>.new(1s)
+  scores.add(0, at(0))
+  scores.add(1, at(1))
+  for key in [2, 2, 3, 3, 3] { scores.add(key, at(9000), F64.max_value()) }
+  expect scores.top(4).map(row => row.score) == [F64.infinity(), F64.infinity(), 0.0, 0.0]
+  expect order_of(scores) == [3, 2, 1, 0]
+}
+
+test "no key is left out for a lower one" (
+  plays: List<(u8, Nearby)>,
+  half_life: HalfLife,
+  count: u8,
+  wait: u8,
+) {
+  var scores = Scores<Int>.new(half_life), keys = Set<Int>()
+  for (number, nearby) in plays {
+    event = nearby.event(at(0), half_life)
+    scores.add(number % 16, event.time, event.value)
+    keys.add(number % 16)
+  }
+
+  now = (scores.latest else at(0)) + (half_life / 7) * Int(wait)
+  all = scores.top_at(keys.size, now)
+  expect all.map(row => row.key).sorted() == keys.keys().sorted()
+  expect all.all(row => row.score == scores.score_at(row.key, now))
+  expect all.map(row => -row.score).is_sorted()
+  expect all.map(row => row.key) == order_of(scores)
+  expect scores.top_at(count % 16, now) == all.first_items(count % 16)
+}
