@@ -14,7 +14,8 @@ import ./fading { Finite, Position, Sum }
 // Any positive Duration. For one that comes from a setting, `HalfLife.of(duration)` tests it.
 pub type HalfLife = fading.HalfLife
 
-// A number was NaN or infinite. It's refused because it would never fade.
+// A number was NaN or infinite. Such an amount would never fade, and such a threshold would discard
+// keys whatever their scores.
 pub data NotFinite {}
 
 NotFinite is Shown {

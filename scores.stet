@@ -49,6 +49,25 @@ pub fn Scores.has(self, key: read K) -> Bool { @sums.has(key) }
 
 pub fn Scores.key_count(self) -> Size { @sums.size }
 
+// Forgets a key, and returns whether it was being kept. `latest` stays as it is.
+pub fn Scores.remove(edit self, key: read K) -> ignorable Bool {
+  @sums.swap_remove(key) is not none
+}
+
+// Forgets each key whose score at `time` is within `threshold` of zero, and returns how many there
+// were. A key that's added again starts from nothing. This looks at every key.
+pub fn Scores.discard_faded(edit self, time: Moment, threshold: F64) -> ignorable Size
+    fails NotFinite | TooEarly {
+  limit = finite(threshold)
+  refuse_if_early(time, @latest)
+
+  position = Position(time, @half_life)
+  before = @sums.size
+  @sums.retain((_, sum) => sum.value(position).abs() > limit)
+  if @sums.size < before { @sums.shrink_to_fit() }
+  before - @sums.size
+}
+
 fn Scores.as_of(self, key: read K, time: Moment) -> F64 {
   sum = @sums.get(key) else return 0.0
   sum.value(Position(time, @half_life))
