@@ -9,11 +9,25 @@ pub type Average {
   lowest: F64 = F64.infinity(),
   highest: F64 = -F64.infinity(),
 }
+  claim if @latest is none {
+    @lowest == F64.infinity() and @highest == -F64.infinity()
+  } else {
+    @lowest.is_finite() and @highest.is_finite() and @lowest <= @highest
+  }
 
 pub fn Average.new(half_life: HalfLife) -> Average { Average { half_life } }
 
 // Records a value that was seen at a time, which may be before the latest event's.
 pub fn Average.add(edit self, time: Moment, value: F64) fails NotFinite {
+  claim fails == not value.is_finite()
+  claim if fails { identical(self, old self) }
+  claim if succeeds { is_latest(@latest, old @latest, time) }
+  claim if succeeds {
+    @lowest == min(old @lowest, value) and @highest == max(old @highest, value)
+  }
+
+  claim never allocates
+
   amount = finite(value)
   position = Position(time, @half_life)
   @weighted_values.add(position, amount)
@@ -25,6 +39,9 @@ pub fn Average.add(edit self, time: Moment, value: F64) fails NotFinite {
 
 // Returns the average, or none if nothing has been added.
 pub fn Average.value(self) -> F64? {
+  claim (result is none) == (@latest is none)
+  claim if result is some(average) { not average < @lowest and not average > @highest }
+
   if @latest is none { return none }
 
   // The true average is in this range. Rounding could take the quotient just outside it, which
@@ -35,6 +52,9 @@ pub fn Average.value(self) -> F64? {
 // All the weights fade together, so the average stays the same until there's another event.
 // `weight_at` tells how stale it has become.
 pub fn Average.value_at(self, time: Moment) -> F64? fails TooEarly {
+  claim fails == is_early(time, @latest)
+  claim if succeeds { identical(result, @value()) }
+
   refuse_if_early(time, @latest)
   @value()
 }
@@ -46,6 +66,8 @@ pub fn Average.weight(self) -> F64 {
 }
 
 pub fn Average.weight_at(self, time: Moment) -> F64 fails TooEarly {
+  claim fails == is_early(time, @latest)
+
   refuse_if_early(time, @latest)
   @weights.value(Position(time, @half_life))
 }

@@ -39,3 +39,11 @@ fn later_of(latest: Moment?, time: Moment) -> Moment { max(latest else time, tim
 fn refuse_if_early(time: Moment, latest_event: Moment?) {
   if latest_event is some(latest) and time < latest { fail TooEarly { time, latest } }
 }
+
+// The claims use these, which share nothing with the code that they judge.
+
+spec fn is_early(time: Moment, latest: Moment?) -> Bool { latest is some(last) and time < last }
+
+spec fn is_latest(after: Moment?, before: Moment?, time: Moment) -> Bool {
+  if before is some(last) and last >= time { after == last } else { after == time }
+}

@@ -16,6 +16,11 @@ pub fn Rate.new(half_life: HalfLife) -> Rate { Rate { half_life } }
 
 // Records an event at a time, which may be before the latest event's. It counts as `amount` events.
 pub fn Rate.add(edit self, time: Moment, amount: F64 = 1.0) fails NotFinite {
+  claim fails == not amount.is_finite()
+  claim if fails { identical(self, old self) }
+  claim if succeeds { is_latest(@latest, old @latest, time) }
+  claim never allocates
+
   @amounts.add(Position(time, @half_life), finite(amount))
   @latest = later_of(@latest, time)
 }
@@ -28,6 +33,8 @@ pub fn Rate.per_second(self) -> F64 {
 }
 
 pub fn Rate.per_second_at(self, time: Moment) -> F64 fails TooEarly {
+  claim fails == is_early(time, @latest)
+
   refuse_if_early(time, @latest)
   @as_of(time)
 }

@@ -15,6 +15,13 @@ pub fn Scores.new(half_life: HalfLife) -> Scores<K> { Scores { half_life } }
 // Adds an amount to a key's score at a time, which may be before the latest event's. A negative
 // amount lowers the score.
 pub fn Scores.add(edit self, key: read K, time: Moment, amount: F64 = 1.0) fails NotFinite {
+  claim fails == not amount.is_finite()
+  claim if fails { identical(self, old self) }
+  claim if succeeds { @has(key) and is_latest(@latest, old @latest, time) }
+  claim every other: K {
+    other == key or identical(@sums.get(other), (old @sums).get(other))
+  }
+
   term = finite(amount)
   @sums.get_or_insert(key, Sum()).add(Position(time, @half_life), term)
   @latest = later_of(@latest, time)
@@ -27,6 +34,8 @@ pub fn Scores.score(self, key: read K) -> F64 {
 }
 
 pub fn Scores.score_at(self, key: read K, time: Moment) -> F64 fails TooEarly {
+  claim fails == is_early(time, @latest)
+
   refuse_if_early(time, @latest)
   @as_of(key, time)
 }
@@ -40,6 +49,8 @@ pub fn Scores.top(self, count: Size) -> List<Ranked<K>> {
 }
 
 pub fn Scores.top_at(self, count: Size, time: Moment) -> List<Ranked<K>> fails TooEarly {
+  claim fails == is_early(time, @latest)
+
   refuse_if_early(time, @latest)
   @top_as_of(count, time)
 }
@@ -51,6 +62,11 @@ pub fn Scores.key_count(self) -> Size { @sums.size }
 
 // Forgets a key, and returns whether it was being kept. `latest` stays as it is.
 pub fn Scores.remove(edit self, key: read K) -> ignorable Bool {
+  claim result == (old self).has(key) and not @has(key) and @latest == old @latest
+  claim every other: K {
+    other == key or identical(@sums.get(other), (old @sums).get(other))
+  }
+
   @sums.swap_remove(key) is not none
 }
 
@@ -58,6 +74,19 @@ pub fn Scores.remove(edit self, key: read K) -> ignorable Bool {
 // were. A key that's added again starts from nothing. This looks at every key.
 pub fn Scores.discard_faded(edit self, time: Moment, threshold: F64) -> ignorable Size
     fails NotFinite | TooEarly {
+  claim fails == (not threshold.is_finite() or is_early(time, old @latest))
+  claim if fails { identical(self, old self) }
+  claim @latest == old @latest
+  claim if succeeds {
+    every key, sum in old @sums {
+      if sum.value(Position(time, @half_life)).abs() > threshold {
+        identical(@sums.get(key), some(sum))
+      } else {
+        not @has(key)
+      }
+    }
+  }
+
   limit = finite(threshold)
   refuse_if_early(time, @latest)
 
