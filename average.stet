@@ -15,7 +15,11 @@ pub type Average {
     @lowest.is_finite() and @highest.is_finite() and @lowest <= @highest
   }
 
-pub fn Average.new(half_life: HalfLife) -> Average { Average { half_life } }
+pub fn Average.new(half_life: HalfLife) -> Average {
+  claim result.latest is none
+
+  Average { half_life }
+}
 
 // Records a value that was seen at a time, which may be before the latest event's.
 pub fn Average.add(edit self, time: Moment, value: F64) fails NotFinite {

@@ -23,6 +23,8 @@ const no_reference = -(1 << 59) - 1100
 pub type Position { period: Period, weight: F64 } where 1.0 <= weight <= 2.0
 
 pub fn Position.new(time: Moment, half_life: HalfLife) -> Position {
+  claim 0 <= time.micros() - result.period * half_life.micros() < half_life.micros()
+
   length = half_life.micros()
   elapsed = time.micros().floor_mod(length)
   Position { period: time.micros().floor_div(length), weight: (F64(elapsed) / F64(length)).exp2() }
@@ -34,22 +36,39 @@ pub fn Position.new(time: Moment, half_life: HalfLife) -> Position {
 // The reference is far enough ahead that every term has faded to at most 2 by then. So it's later
 // for a larger term, and neither time nor huge amounts can make the sum overflow.
 pub type Sum { reference: Reference = no_reference, high: F64 = 0.0, low: F64 = 0.0 }
+  // These hold after any number of terms, since a float this large absorbs all that's added to it.
+  claim @high.abs() <= 1e18 and @low.abs() <= 1e24
 
 pub fn Sum.new() -> Sum { Sum {} }
 
 pub fn Sum.add(edit self, at: Position, amount: Finite) {
+  // The reference only moves forward, and where it ends up doesn't depend on the terms' order.
+  claim @reference
+    == if amount == 0.0 {
+      old @reference
+    } else {
+      max(old @reference, at.period + amount.frexp().1)
+    }
+
   // Zero has no exponent. Moving the reference for it could only wipe out smaller terms.
   if amount == 0.0 { return }
 
   (fraction, exponent) = amount.frexp()
+  prove fraction.abs() <= 1.0
   faded_by = at.period + exponent
   if faded_by > @reference {
-    @high = @high.ldexp(@reference - faded_by)
-    @low = @low.ldexp(@reference - faded_by)
+    @high = halved(@high, faded_by - @reference)
+    @low = halved(@low, faded_by - @reference)
     @reference = faded_by
   }
 
-  (total, error) = two_sum(@high, (fraction * at.weight).ldexp(faded_by - @reference))
+  prove @high.abs() <= 1e18 and @low.abs() <= 1e24
+  prove (fraction * at.weight).abs() <= 2.0
+  term = halved(fraction * at.weight, @reference - faded_by)
+  prove term.abs() <= 2.0
+  (total, error) = two_sum(@high, term)
+  prove total.abs() <= 1e18 and error.abs() <= 1e4
+  prove (@low + error).abs() <= 1e24
   @high = total
   @low += error
 }
@@ -80,8 +99,19 @@ pub fn Sum.standing(self) -> Standing {
   Standing { sign, signed_exponent: sign * (@reference + exponent), fraction }
 }
 
+// Halves a number so many times. Past a float's normal exponents it vanishes, which loses far less
+// than rounding the term that set the reference does.
+fn halved(number: F64, times: Int) -> F64 {
+  require times >= 0
+  claim if number.is_finite() { result.abs() <= number.abs() }
+
+  if times >= 1023 { 0.0 } else { number * F64.from_bits(u64(1023 - times) << 52) }
+}
+
 // Returns the rounded sum and exactly what the rounding lost (Knuth's TwoSum).
 fn two_sum(a: F64, b: F64) -> (F64, F64) {
+  claim if a.abs() <= 1e18 and b.abs() <= 2.0 { result.0.abs() <= 1e18 and result.1.abs() <= 1e4 }
+
   total = a + b
   from_b = total - a
   (total, (a - (total - from_b)) + (b - from_b))

@@ -12,7 +12,11 @@ pub type Rate {
   amounts: Sum = Sum(),
 }
 
-pub fn Rate.new(half_life: HalfLife) -> Rate { Rate { half_life } }
+pub fn Rate.new(half_life: HalfLife) -> Rate {
+  claim result.latest is none
+
+  Rate { half_life }
+}
 
 // Records an event at a time, which may be before the latest event's. It counts as `amount` events.
 pub fn Rate.add(edit self, time: Moment, amount: F64 = 1.0) fails NotFinite {

@@ -10,7 +10,11 @@ pub type Scores<K: Key + Ordered + Copy + Owned> {
 
 pub data Ranked<K> { key: K, score: F64 }
 
-pub fn Scores.new(half_life: HalfLife) -> Scores<K> { Scores { half_life } }
+pub fn Scores.new(half_life: HalfLife) -> Scores<K> {
+  claim result.latest is none and result.key_count() == 0
+
+  Scores { half_life }
+}
 
 // Adds an amount to a key's score at a time, which may be before the latest event's. A negative
 // amount lowers the score.
