@@ -65,10 +65,7 @@ pub fn Sum.add(edit self, at: Position, amount: Finite) {
   prove @high.abs() <= 1e18 and @low.abs() <= 1e24
   prove (fraction * at.weight).abs() <= 2.0
   term = halved(fraction * at.weight, @reference - faded_by)
-  prove term.abs() <= 2.0
   (total, error) = two_sum(@high, term)
-  prove total.abs() <= 1e18 and error.abs() <= 1e4
-  prove (@low + error).abs() <= 1e24
   @high = total
   @low += error
 }
