@@ -9,7 +9,7 @@ pub module
 part average, rate, scores
 
 import sorted
-import ./fading { Finite, Position, Sum }
+import ./fading { Finite, Position, Standing, Sum }
 
 // Any positive Duration. For one that comes from a setting, `HalfLife.of(duration)` tests it.
 pub type HalfLife = fading.HalfLife

@@ -106,15 +106,19 @@ fn Scores.as_of(self, key: read K, time: Moment) -> F64 {
   sum.value(Position(time, @half_life))
 }
 
+// This borrows its key, so that only the winners' keys are copied.
+type Contender<K> { standing: Standing, key: read K, sum: read Sum }
+
 fn Scores.top_as_of(self, count: Size, time: Moment) -> List<Ranked<K>> {
-  // Keys are ranked by their indexes in the map, so that only the winners are copied.
-  entries = List.filled_by(@sums.size, index => (@sums.value_at(index).standing(), index))
-  best = sorted.smallest(entries, count, ((a, a_index), (b, b_index)) => {
-    if a == b { @sums.key_at(a_index) < @sums.key_at(b_index) } else { a > b }
+  var contenders = List<Contender<K>>()
+  for key, sum in @sums {
+    contenders.push(Contender { standing: sum.standing(), key, sum })
+  }
+
+  winners = sorted.smallest(contenders, count, (a, b) => {
+    if a.standing == b.standing { a.key < b.key } else { a.standing > b.standing }
   })
 
   position = Position(time, @half_life)
-  best.map(((_, index)) => {
-    Ranked { key: @sums.key_at(index), score: @sums.value_at(index).value(position) }
-  })
+  winners.map(winner => Ranked { key: winner.key, score: winner.sum.value(position) })
 }
