@@ -18,7 +18,7 @@ pub fn Scores.new(half_life: HalfLife) -> Scores<K> {
 
 // Adds an amount to a key's score at a time, which may be before the latest event's. A negative
 // amount lowers the score.
-pub fn Scores.add(edit self, key: read K, time: Moment, amount: F64 = 1.0) fails NotFinite {
+pub fn Scores.add(edit self, key: K, time: Moment, amount: F64 = 1.0) fails NotFinite {
   claim fails == not amount.is_finite()
   claim if fails { identical(self, old self) }
   claim if succeeds { @has(key) and is_latest(@latest, old @latest, time) }
@@ -32,12 +32,12 @@ pub fn Scores.add(edit self, key: read K, time: Moment, amount: F64 = 1.0) fails
 }
 
 // Returns a key's score as of the latest event for any key. An unknown key's is 0.
-pub fn Scores.score(self, key: read K) -> F64 {
+pub fn Scores.score(self, key: K) -> F64 {
   latest = @latest else return 0.0
   @as_of(key, latest)
 }
 
-pub fn Scores.score_at(self, key: read K, time: Moment) -> F64 fails TooEarly {
+pub fn Scores.score_at(self, key: K, time: Moment) -> F64 fails TooEarly {
   claim fails == is_early(time, @latest)
 
   refuse_if_early(time, @latest)
@@ -60,12 +60,12 @@ pub fn Scores.top_at(self, count: Size, time: Moment) -> List<Ranked<K>> fails T
 }
 
 // Returns whether a key is being kept, even if its score has faded to 0.
-pub fn Scores.has(self, key: read K) -> Bool { @sums.has(key) }
+pub fn Scores.has(self, key: K) -> Bool { @sums.has(key) }
 
 pub fn Scores.key_count(self) -> Size { @sums.size }
 
 // Forgets a key, and returns whether it was being kept. `latest` stays as it is.
-pub fn Scores.remove(edit self, key: read K) -> ignorable Bool {
+pub fn Scores.remove(edit self, key: K) -> ignorable Bool {
   claim result == (old self).has(key) and not @has(key) and @latest == old @latest
   claim every other: K {
     other == key or identical(@sums.get(other), (old @sums).get(other))
@@ -101,7 +101,7 @@ pub fn Scores.discard_faded(edit self, time: Moment, threshold: F64) -> ignorabl
   before - @sums.size
 }
 
-fn Scores.as_of(self, key: read K, time: Moment) -> F64 {
+fn Scores.as_of(self, key: K, time: Moment) -> F64 {
   sum = @sums.get(key) else return 0.0
   sum.value(Position(time, @half_life))
 }

@@ -25,6 +25,14 @@ test "a key that has faded to zero is still kept" {
   expect scores.score(1) == 0.0 and scores.has(1)
 }
 
+test "a borrowed string can name a Text key" {
+  var scores = Scores<Text>.new(10s)
+  line = "jig reel jig"
+  for word in line.words() { scores.add(word, at(0)) }
+  expect scores.score(line[..3]) == 2.0 and scores.score_at(line[..3], at(10)) == 1.0
+  expect scores.has(line[4..8]) and scores.remove(line[4..8])
+}
+
 data Track { album: Text, number: Int }
 Track is Ordered
 
