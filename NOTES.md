@@ -16,3 +16,11 @@
 5. An event that's refused changes nothing, and no good event is refused.
 6. One key's events never count toward another's score, and a key is only dropped when I ask.
 7. An accumulator never grows or slows down, however many events it has seen.
+
+## Other rules
+- A rate or a score that's too large for a float reads as infinity, and is right again once it has
+  faded enough.
+- An amount of zero is still an event. It moves `latest`, and adds its key.
+- Removing or discarding keys never moves `latest`, so the latest event may be a forgotten key's.
+- `discard_faded` refuses a threshold that's NaN or infinite, and a time before the latest event. A
+  negative threshold discards nothing.

@@ -1,3 +1,89 @@
 # decay
 
-Averages, event rates and per-key scores that fade with a half-life of your choice.
+Averages, event rates and per-key scores in which each event counts half as much for every half-life
+that has passed since it happened. Events may arrive irregularly or out of order, and the answers
+are the same up to rounding.
+
+Add it to your project with `stet add PATH/TO/THIS/FOLDER local/decay`, and then:
+
+```stet
+import local/decay { Average, Rate, Scores }
+
+fn main() {
+  now = Clock.now()
+
+  var latency = Average(10s)
+  latency.add(now, 60.0)
+  latency.add(now - 10s, 30.0)  // This arrives late, and counts half as much.
+  if latency.value() is some(ms) { Console.print("{ms.to_fixed(0)} ms") }  // 50 ms
+
+  var requests = Rate(1m)
+  for second in 0..600 { requests.add(now - 1s * second) }
+  Console.print("{requests.per_second_at(now + 1m).to_fixed(1)} a second")  // 0.5 a second
+
+  var songs = Scores<Text>.new(24h)
+  songs.add("Jig", now - 48h, 3.0)
+  songs.add("Reel", now)
+  for song in songs.top(10) { Console.print("{song.key} {song.score.to_fixed(2)}") }  // Reel 1.00, Jig 0.75
+  songs.discard_faded(now, 0.01)
+}
+```
+
+demo/main.stet is a longer example, which `stet run demo/main.stet` builds and runs.
+
+## Calls
+
+| | Record an event | Read as of the latest event | Read as of that time or later |
+|-|-|-|-|
+| `Average(half_life)` | `add(time, value)` | `value()`, `weight()` | `value_at(time)`, `weight_at(time)` |
+| `Rate(half_life)` | `add(time, amount = 1.0)` | `per_second()` | `per_second_at(time)` |
+| `Scores<K>.new(half_life)` | `add(key, time, amount = 1.0)` | `score(key)`, `top(count)` | `score_at(key, time)`, `top_at(count, time)` |
+
+A time is a `Moment`, and a half-life is a positive `Duration`. Any other half-life panics, so test
+one from a setting with `HalfLife.of(duration)`. Each type has the fields `half_life` and `latest`.
+`Scores` also has `has(key)`, `key_count()`, `remove(key)` and `discard_faded(time, threshold)`. A
+key is of any ordered type that holds no float.
+
+- **An empty average** is `none`. An empty rate and an unknown key's score are 0.
+- **Silence doesn't change an average,** since all of its weights fade together. `weight_at` says
+  how many fresh values it's still worth.
+- **A rate starts from zero.** A steady stream reads as half of its rate after one half-life, and
+  97% of it after five.
+- **A NaN or an infinity** fails with `NotFinite`. Any finite number is accepted, even a negative one.
+- **A read before the latest event** fails with `TooEarly`. If your clock can step back, or events
+  come from other machines' clocks, read at `max(now, rate.latest else now)`. Check timestamps from
+  outside before you add them, since one far in the future fades everything else.
+- **Keys stay until you drop them.** Call `discard_faded` now and then, which forgets each key whose
+  score is within the threshold of zero. A key that comes back starts from nothing.
+- **`top` puts the best first,** and the lesser key first in a tie. The order holds even after the
+  scores have faded to 0.
+
+## Cost and accuracy
+
+`Average` and `Rate` have a fixed size, and `Scores` keeps 24 bytes for each key in a hash map. An
+`add` takes constant time, plus the map's lookup. `top` and `discard_faded` look at every key.
+bench/main.stet measured 20 to 30 ns for an event, 30 to 45 ns with a million integer keys, and about
+20 ms for the top 10 of those. After 20 million events, in any of three orders, its answers were
+within 2 parts in 10^15 of the closed form. Where positive and negative amounts cancel, the error is
+relative to their sizes, and not to what's left.
+
+## What's proved
+
+- `add` refuses exactly the numbers that are NaN or infinite, and a refusal changes nothing.
+- `latest` is the latest time that was added, and the `_at` reads refuse exactly the earlier times.
+- The sums inside never overflow or become NaN, whatever the times, the values or the number of
+  events. Their reference time only moves forward, and ends up the same in any order of arrival.
+- An average is `none` exactly when nothing has been added, and is never below the lowest value or
+  above the highest. That it's never NaN is only tested.
+- Adding to a key or removing it leaves what's stored for every other key as it was.
+- `discard_faded` drops exactly the keys whose computed score is within the threshold, and leaves
+  the others as they were. Computing that score is only tested.
+- Adding to an `Average` or a `Rate` never allocates.
+
+The proofs about `Scores` are checked for `Int` keys, and those about the calls that the demo makes
+for `Text` too. The compiler ensures that a read can't change anything.
+
+**Only tested:** the numbers themselves, which is to say the halving, the agreement between orders
+of arrival, and the ranking. They're compared with a model that keeps every event, and with closed
+forms on long streams. **Checked at run time:** that an event's weight within its half-life, which
+comes from `exp2`, is between 1 and 2.
