@@ -26,6 +26,12 @@ pub fn Scores.add(edit self, key: K, time: Moment, amount: F64 = 1.0) fails NotF
     other == key or identical(@sums.get(other), (old @sums).get(other))
   }
 
+  // Nothing is kept for an event but its key's sum and the latest time.
+  claim identical(self, Scores { ..old self, sums: @sums, latest: @latest })
+  claim if succeeds {
+    @key_count() == (old self).key_count() + Int(not (old self).has(key))
+  }
+
   term = finite(amount)
   @sums.get_or_insert(key, Sum()).add(Position(time, @half_life), term)
   @latest = later_of(@latest, time)
@@ -66,7 +72,9 @@ pub fn Scores.key_count(self) -> Size { @sums.size }
 
 // Forgets a key, and returns whether it was being kept. `latest` stays as it is.
 pub fn Scores.remove(edit self, key: K) -> ignorable Bool {
-  claim result == (old self).has(key) and not @has(key) and @latest == old @latest
+  claim result == (old self).has(key) and not @has(key)
+  claim @key_count() == (old self).key_count() - Int(result)
+  claim identical(self, Scores { ..old self, sums: @sums })
   claim every other: K {
     other == key or identical(@sums.get(other), (old @sums).get(other))
   }
@@ -80,7 +88,9 @@ pub fn Scores.discard_faded(edit self, time: Moment, threshold: F64) -> ignorabl
     fails NotFinite | TooEarly {
   claim fails == (not threshold.is_finite() or is_early(time, old @latest))
   claim if fails { identical(self, old self) }
-  claim @latest == old @latest
+  claim identical(self, Scores { ..old self, sums: @sums })
+  claim if succeeds { result == (old self).key_count() - @key_count() }
+  claim every key, _ in @sums { (old self).has(key) }
   claim if succeeds {
     every key, sum in old @sums {
       if sum.value(Position(time, @half_life)).abs() > threshold {
