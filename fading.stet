@@ -63,11 +63,10 @@ pub fn Sum.add(edit self, at: Position, amount: Finite) {
   }
 
   prove @high.abs() <= 1e18 and @low.abs() <= 1e24
-  prove (fraction * at.weight).abs() <= 2.0
-  term = halved(fraction * at.weight, @reference - faded_by)
-  (total, error) = two_sum(@high, term)
+  (term, term_error) = two_product(fraction, at.weight)
+  (total, error) = two_sum(@high, halved(term, @reference - faded_by))
   @high = total
-  @low += error
+  @low += error + halved(term_error, @reference - faded_by)
 }
 
 // Returns the sum as of a time. It's infinite if it's too large for a float at that time.
@@ -112,4 +111,13 @@ fn two_sum(a: F64, b: F64) -> (F64, F64) {
   total = a + b
   from_b = total - a
   (total, (a - (total - from_b)) + (b - from_b))
+}
+
+// Returns the rounded product and exactly what the rounding lost. Without that, 2 and 5 would add
+// up to a slightly different sum than 7 does.
+fn two_product(a: F64, b: F64) -> (F64, F64) {
+  claim if a.abs() <= 1.0 and 1.0 <= b <= 2.0 { result.0.abs() <= 2.0 and result.1.abs() <= 1e-15 }
+
+  product = a * b
+  (product, a.mul_add(b, -product))
 }

@@ -27,6 +27,34 @@ test "ties go to the lesser key, whichever arrived first" {
   expect order_of(scores) == [0, 1, 2, 3]
 }
 
+test "2 and 5 tie with 7, now and later" {
+  (split, whole) = each(("a", "b"), ("b", "a"))
+  var scores = Scores<Text>.new(1m)
+  scores.add(split, at(2), 2.0)
+  scores.add(split, at(2), 5.0)
+  scores.add(whole, at(2), 7.0)
+  expect scores.top(2) == [Ranked { key: "a", score: 7.0 }, Ranked { key: "b", score: 7.0 }]
+  for second in 2..200 {
+    expect scores.top_at(2, at(second)).map(row => row.key) == ["a", "b"]
+  }
+}
+
+test "amounts that add up to the same tie, however they're split" (
+  parts: List<i16>,
+  time: Moment,
+  half_life: HalfLife,
+  wait: u8,
+) {
+  var scores = Scores<Int>.new(half_life)
+  scores.add(1, time, F64(parts.sum(part => Int(part))))
+  for key in [0, 2] { scores.add(key, time, 0.0) }
+  for part in parts { scores.add(0, time, F64(part)) }
+  for part in parts.reversed() { scores.add(2, time, F64(part)) }
+
+  rows = scores.top_at(3, time + (half_life / 7) * Int(wait))
+  expect rows == [0, 1, 2].map(key => Ranked { key, score: rows[0].score })
+}
+
 test "zero ranks below every positive score, and above every negative one" {
   var scores = Scores<Int>.new(10s)
   for key, amount in [-100.0, -3.0, -2.0, -1e-300, 0.0, 1e-300, 2.0, 3.0] {
