@@ -6,6 +6,9 @@
   no float. To keep a score for each float, use `x.ordered_bits()`, which has the same order.
 - **Is a key's score "as of the latest event" read at that key's latest event, or the latest of
   all?** It's the latest of all, so that two keys' scores can be compared.
+- **Do two scores tie if they differ, but so little that they read the same?** They do, so that the
+  order of `top` agrees with the scores that it shows. The price is that such a pair, like
+  0.1 + 0.2 and 0.3, may tie at one time and not at another, and so swap places with no new event.
 
 ## Rules that must always hold
 1. An event counts half as much for every half-life that has passed since it happened.
@@ -16,6 +19,8 @@
 5. An event that's refused changes nothing, and no good event is refused.
 6. One key's events never count toward another's score, and a key is only dropped when I ask.
 7. An accumulator never grows or slows down, however many events it has seen.
+8. A ranking puts the best first and leaves out no better key. Of two scores that read the same, the
+   lesser key's is first, unless they're too small or too large for a float.
 
 ## Other rules
 - A rate or a score that's too large for a float reads as infinity, and is right again once it has

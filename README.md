@@ -55,8 +55,10 @@ key is of any ordered type that holds no float.
   outside before you add them, since one far in the future fades everything else.
 - **Keys stay until you drop them.** Call `discard_faded` now and then, which forgets each key whose
   score is within the threshold of zero. A key that comes back starts from nothing.
-- **`top` puts the best first,** and the lesser key first in a tie. The order holds even after the
-  scores have faded to 0.
+- **`top` puts the best first,** and the lesser key first in a tie, which is two scores that read
+  the same. Scores that are too small or too large for a float (under 2.3e-308 in size, or infinite)
+  keep their true order instead, so the order holds even after they have faded to 0. Time alone can
+  only swap two keys whose scores are within rounding of each other.
 
 ## Cost and accuracy
 

@@ -83,16 +83,16 @@ pub fn Sum.divided_by(self, divisor: Sum) -> F64 {
   ((@high + @low) / (divisor.high + divisor.low)).ldexp(@reference - divisor.reference)
 }
 
-// Sums with one half-life fade alike, so their order is the same at any time. A larger sum has a
-// larger Standing, even if both would read as zero or as infinity.
+// A sum's value as of a time, rounded just as `value` rounds it, but with no limit on its exponent.
+// So two sums tie if they read the same, unless they're too small or too large for a float.
 pub data Standing { sign: Int, signed_exponent: Int, fraction: F64 }
 
 Standing is Ordered
 
-pub fn Sum.standing(self) -> Standing {
-  (fraction, exponent) = (@high + @low).frexp()
+pub fn Sum.standing(self, at: Position) -> Standing {
+  (fraction, exponent) = ((@high + @low) / at.weight).frexp()
   sign = Int(fraction > 0.0) - Int(fraction < 0.0)
-  Standing { sign, signed_exponent: sign * (@reference + exponent), fraction }
+  Standing { sign, signed_exponent: sign * (@reference - at.period + exponent), fraction }
 }
 
 // Halves a number so many times. Past a float's normal exponents it vanishes, which loses far less

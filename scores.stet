@@ -51,8 +51,8 @@ pub fn Scores.score_at(self, key: K, time: Moment) -> F64 fails TooEarly {
 }
 
 // Returns the `count` keys with the highest scores, best first, or all of them if there are fewer.
-// Of two keys that tie, the lesser comes first. The order is the same at any later time, even after
-// the scores have faded to 0. This looks at every key.
+// Of two keys whose scores read the same, the lesser comes first, but scores that are too small or
+// too large for a float keep their true order. This looks at every key.
 pub fn Scores.top(self, count: Size) -> List<Ranked<K>> {
   latest = @latest else return []
   @top_as_of(count, latest)
@@ -120,15 +120,15 @@ fn Scores.as_of(self, key: K, time: Moment) -> F64 {
 type Contender<K> { standing: Standing, key: read K, sum: read Sum }
 
 fn Scores.top_as_of(self, count: Size, time: Moment) -> List<Ranked<K>> {
+  position = Position(time, @half_life)
   var contenders = List<Contender<K>>()
   for key, sum in @sums {
-    contenders.push(Contender { standing: sum.standing(), key, sum })
+    contenders.push(Contender { standing: sum.standing(position), key, sum })
   }
 
   winners = sorted.smallest(contenders, count, (a, b) => {
     if a.standing == b.standing { a.key < b.key } else { a.standing > b.standing }
   })
 
-  position = Position(time, @half_life)
   winners.map(winner => Ranked { key: winner.key, score: winner.sum.value(position) })
 }

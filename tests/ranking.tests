@@ -3,6 +3,8 @@ import ./model { Event, Nearby, at }
 
 fn order_of(scores: Scores<Int>) -> List<Int> { scores.top(scores.key_count()).map(row => row.key) }
 
+fn is_ranked(rows: [Ranked<Int>]) -> Bool { rows.map(row => (-row.score, row.key)).is_sorted() }
+
 test "recent plays outrank more plays from long ago" {
   var songs = Scores<Text>.new(10s)
   for _ in 0..4 { songs.add("jig", at(0)) }
@@ -55,6 +57,24 @@ test "amounts that add up to the same tie, however they're split" (
   expect rows == [0, 1, 2].map(key => Ranked { key, score: rows[0].score })
 }
 
+// Three neighboring floats, of which two often read alike. The greater key has the greater amount.
+test "scores that read the same tie, even if their amounts differ in the last digit" {
+  var ties = 0
+  for second in 0..60 {
+    var scores = Scores<Int>.new(1m)
+    for key in 0..3 {
+      scores.add(key, at(second), F64.from_bits(0.3.bits() + u64(key)))
+    }
+
+    for rows in [scores.top(3), scores.top_at(3, at(second + 7))] {
+      expect is_ranked(rows)
+      ties += Int(rows[0].score == rows[1].score)
+    }
+  }
+
+  expect ties > 0
+}
+
 test "zero ranks below every positive score, and above every negative one" {
   var scores = Scores<Int>.new(10s)
   for key, amount in [-100.0, -3.0, -2.0, -1e-300, 0.0, 1e-300, 2.0, 3.0] {
@@ -93,7 +113,14 @@ test "no key is left out for a lower one" (
   all = scores.top_at(keys.size, now)
   expect all.map(row => row.key).sorted() == keys.keys().sorted()
   expect all.all(row => row.score == scores.score_at(row.key, now))
-  expect all.map(row => -row.score).is_sorted()
-  expect all.map(row => row.key) == order_of(scores)
+  expect is_ranked(all)
   expect scores.top_at(count % 16, now) == all.first_items(count % 16)
+
+  // Time alone can only swap scores that are within rounding, and whole half-lives not even those.
+  for place, key in order_of(scores) {
+    expect scores.score_at(key, now).is_near(all[place].score, 5e-16 * all[place].score.abs())
+  }
+
+  later = (scores.latest else at(0)) + half_life * Int(wait)
+  expect scores.top_at(keys.size, later).map(row => row.key) == order_of(scores)
 }
