@@ -75,8 +75,8 @@ relative to their sizes, and not to what's left.
 - `latest` is the latest time that was added, and the `_at` reads refuse exactly the earlier times.
 - The sums inside never overflow or become NaN, whatever the times, the values or the number of
   events. Their reference time only moves forward, and ends up the same in any order of arrival.
-- An average is `none` exactly when nothing has been added, and is never below the lowest value or
-  above the highest. That it's never NaN is only tested.
+- An average is `none` exactly when nothing has been added, and otherwise it's a number from the
+  lowest value to the highest. No average, weight, rate or score is ever NaN.
 - Adding to a key or removing it leaves what's stored for every other key as it was.
 - `discard_faded` drops exactly the keys whose computed score is within the threshold, and leaves
   the others as they were. Computing that score is only tested.

@@ -44,7 +44,7 @@ pub fn Average.add(edit self, time: Moment, value: F64) fails NotFinite {
 // Returns the average, or none if nothing has been added.
 pub fn Average.value(self) -> F64? {
   claim (result is none) == (@latest is none)
-  claim if result is some(average) { not average < @lowest and not average > @highest }
+  claim if result is some(average) { @lowest <= average <= @highest }
 
   if @latest is none { return none }
 
@@ -65,12 +65,15 @@ pub fn Average.value_at(self, time: Moment) -> F64? fails TooEarly {
 
 // Returns the total weight, which is how many fresh values the average is worth.
 pub fn Average.weight(self) -> F64 {
+  claim not result.is_nan()
+
   latest = @latest else return 0.0
   @weights.value(Position(latest, @half_life))
 }
 
 pub fn Average.weight_at(self, time: Moment) -> F64 fails TooEarly {
   claim fails == is_early(time, @latest)
+  claim if succeeds { not result.is_nan() }
 
   refuse_if_early(time, @latest)
   @weights.value(Position(time, @half_life))

@@ -75,12 +75,19 @@ pub fn Sum.value(self, at: Position) -> F64 { @value_times(1.0, at) }
 // The factor goes in before the exponent does, so the product is right even if the sum alone would
 // be too large or too small for a float.
 pub fn Sum.value_times(self, factor: F64, at: Position) -> F64 {
-  ((@high + @low) / at.weight * factor).ldexp(@reference - at.period)
+  claim if factor.is_finite() { not result.is_nan() }
+
+  scaled((@high + @low) / at.weight * factor, @reference - at.period)
 }
 
 // Two sums fade alike, so their ratio is the same at any time, even once both would read as zero.
 pub fn Sum.divided_by(self, divisor: Sum) -> F64 {
-  ((@high + @low) / (divisor.high + divisor.low)).ldexp(@reference - divisor.reference)
+  claim not result.is_nan()
+
+  // Both sums are finite, so only 0 / 0 could be NaN, and a zero needs no dividing.
+  total = @high + @low
+  if total == 0.0 { return 0.0 }
+  scaled(total / (divisor.high + divisor.low), @reference - divisor.reference)
 }
 
 // A sum's value as of a time, rounded just as `value` rounds it, but with no limit on its exponent.
@@ -93,6 +100,15 @@ pub fn Sum.standing(self, at: Position) -> Standing {
   (fraction, exponent) = ((@high + @low) / at.weight).frexp()
   sign = Int(fraction > 0.0) - Int(fraction < 0.0)
   Standing { sign, signed_exponent: sign * (@reference - at.period + exponent), fraction }
+}
+
+// Returns `number * 2^exponent`, rounded once, for an exponent up to 2046 and a number under 2^969.
+// It stands in for one call of `ldexp`, which proofs can only follow within a float's exponents.
+fn scaled(number: F64, exponent: Int) -> F64 {
+  claim if not number.is_nan() { not result.is_nan() }
+
+  last = exponent.clamp(-1022, 1023)
+  number.ldexp((exponent - last).clamp(-1022, 1023)).ldexp(last)
 }
 
 // Halves a number so many times. Past a float's normal exponents it vanishes, which loses far less

@@ -52,3 +52,15 @@ test "the shortest half-life works at both ends of time" {
   sum.add(first, F64.max_value())
   expect sum.value(last) == F64.max_value()
 }
+
+test "scaling in two steps gives ldexp's answer" (number: F64) {
+  if not number.abs() < 1.0.ldexp(969) { return }
+  for exponent in -2200..=2046 by 11 { expect scaled(number, exponent) == number.ldexp(exponent) }
+  expect scaled(number, -(1 << 60)) == 0.0
+}
+
+test "a number that's scaled to below the normal floats is rounded once" {
+  for number in [0.5, 1.5, 2.5, 0.1, 1.0.nextafter(2.0), 1.5.nextafter(1.0)] {
+    for exponent in -1080..=-1020 { expect scaled(number, exponent) == number.ldexp(exponent) }
+  }
+}

@@ -32,12 +32,15 @@ pub fn Rate.add(edit self, time: Moment, amount: F64 = 1.0) fails NotFinite {
 // Returns the rate just after the latest event, or 0 if there have been none. Only `per_second_at`
 // shows that events have stopped.
 pub fn Rate.per_second(self) -> F64 {
+  claim not result.is_nan()
+
   latest = @latest else return 0.0
   @as_of(latest)
 }
 
 pub fn Rate.per_second_at(self, time: Moment) -> F64 fails TooEarly {
   claim fails == is_early(time, @latest)
+  claim if succeeds { not result.is_nan() }
 
   refuse_if_early(time, @latest)
   @as_of(time)

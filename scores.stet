@@ -39,12 +39,15 @@ pub fn Scores.add(edit self, key: K, time: Moment, amount: F64 = 1.0) fails NotF
 
 // Returns a key's score as of the latest event for any key. An unknown key's is 0.
 pub fn Scores.score(self, key: K) -> F64 {
+  claim not result.is_nan()
+
   latest = @latest else return 0.0
   @as_of(key, latest)
 }
 
 pub fn Scores.score_at(self, key: K, time: Moment) -> F64 fails TooEarly {
   claim fails == is_early(time, @latest)
+  claim if succeeds { not result.is_nan() }
 
   refuse_if_early(time, @latest)
   @as_of(key, time)
