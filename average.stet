@@ -10,13 +10,16 @@ pub type Average {
   highest: F64 = -F64.infinity(),
 }
   claim if @latest is none {
+    identical(@weighted_values, Sum()) and identical(@weights, Sum())
+  }
+  claim if @latest is none {
     @lowest == F64.infinity() and @highest == -F64.infinity()
   } else {
     @lowest.is_finite() and @highest.is_finite() and @lowest <= @highest
   }
 
 pub fn Average.new(half_life: HalfLife) -> Average {
-  claim result.latest is none
+  claim result.latest is none and result.half_life == half_life
 
   Average { half_life }
 }
@@ -30,6 +33,12 @@ pub fn Average.add(edit self, time: Moment, value: F64) fails NotFinite {
     @lowest == min(old @lowest, value) and @highest == max(old @highest, value)
   }
 
+  claim if succeeds {
+    identical(@weighted_values, (old @weighted_values).plus(Position(time, @half_life), value))
+      and identical(@weights, (old @weights).plus(Position(time, @half_life), 1.0))
+  }
+
+  claim @half_life == old @half_life
   claim never allocates
 
   amount = finite(value)
@@ -45,6 +54,9 @@ pub fn Average.add(edit self, time: Moment, value: F64) fails NotFinite {
 pub fn Average.value(self) -> F64? {
   claim (result is none) == (@latest is none)
   claim if result is some(average) { @lowest <= average <= @highest }
+
+  spec quotient = @weighted_values.divided_by(@weights)
+  claim if result is some(average) { average == max(@lowest, min(quotient, @highest)) }
 
   if @latest is none { return none }
 
@@ -66,6 +78,7 @@ pub fn Average.value_at(self, time: Moment) -> F64? fails TooEarly {
 // Returns the total weight, which is how many fresh values the average is worth.
 pub fn Average.weight(self) -> F64 {
   claim not result.is_nan()
+  claim result == if @latest is some(last) { @weight_at(last) } else { 0.0 }
 
   latest = @latest else return 0.0
   @weights.value(Position(latest, @half_life))
@@ -74,6 +87,7 @@ pub fn Average.weight(self) -> F64 {
 pub fn Average.weight_at(self, time: Moment) -> F64 fails TooEarly {
   claim fails == is_early(time, @latest)
   claim if succeeds { not result.is_nan() }
+  claim if succeeds { result == @weights.value(Position(time, @half_life)) }
 
   refuse_if_early(time, @latest)
   @weights.value(Position(time, @half_life))

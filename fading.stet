@@ -69,6 +69,13 @@ pub fn Sum.add(edit self, at: Position, amount: Finite) {
   @low += error + halved(term_error, @reference - faded_by)
 }
 
+// Returns the sum with one more term. It's for claims, which can't call a method that edits.
+pub fn Sum.plus(self, at: Position, amount: Finite) -> Sum {
+  var sum = self
+  sum.add(at, amount)
+  sum
+}
+
 // Returns the sum as of a time. It's infinite if it's too large for a float at that time.
 pub fn Sum.value(self, at: Position) -> F64 { @value_times(1.0, at) }
 

@@ -11,9 +11,10 @@ pub type Rate {
   pub readonly latest: Moment? = none,  // The time of the latest event, if there has been one.
   amounts: Sum = Sum(),
 }
+  claim if @latest is none { identical(@amounts, Sum()) }
 
 pub fn Rate.new(half_life: HalfLife) -> Rate {
-  claim result.latest is none
+  claim result.latest is none and result.half_life == half_life
 
   Rate { half_life }
 }
@@ -23,6 +24,11 @@ pub fn Rate.add(edit self, time: Moment, amount: F64 = 1.0) fails NotFinite {
   claim fails == not amount.is_finite()
   claim if fails { identical(self, old self) }
   claim if succeeds { is_latest(@latest, old @latest, time) }
+  claim if succeeds {
+    identical(@amounts, (old @amounts).plus(Position(time, @half_life), amount))
+  }
+
+  claim @half_life == old @half_life
   claim never allocates
 
   @amounts.add(Position(time, @half_life), finite(amount))
@@ -33,6 +39,7 @@ pub fn Rate.add(edit self, time: Moment, amount: F64 = 1.0) fails NotFinite {
 // shows that events have stopped.
 pub fn Rate.per_second(self) -> F64 {
   claim not result.is_nan()
+  claim result == if @latest is some(last) { @per_second_at(last) } else { 0.0 }
 
   latest = @latest else return 0.0
   @as_of(latest)
@@ -41,6 +48,11 @@ pub fn Rate.per_second(self) -> F64 {
 pub fn Rate.per_second_at(self, time: Moment) -> F64 fails TooEarly {
   claim fails == is_early(time, @latest)
   claim if succeeds { not result.is_nan() }
+
+  spec per_second = 0.6931471805599453 / @half_life.float_seconds()
+  claim if succeeds {
+    result == @amounts.value_times(per_second, Position(time, @half_life))
+  }
 
   refuse_if_early(time, @latest)
   @as_of(time)

@@ -7,11 +7,12 @@ pub type Scores<K: Key + Ordered + Copy + Owned> {
   pub readonly latest: Moment? = none,  // The time of the latest event for any key.
   sums: Map<K, Sum> = Map(),
 }
+  claim if @latest is none { @sums.size == 0 }
 
 pub data Ranked<K> { key: K, score: F64 }
 
 pub fn Scores.new(half_life: HalfLife) -> Scores<K> {
-  claim result.latest is none and result.key_count() == 0
+  claim result.latest is none and result.key_count() == 0 and result.half_life == half_life
 
   Scores { half_life }
 }
@@ -22,6 +23,12 @@ pub fn Scores.add(edit self, key: K, time: Moment, amount: F64 = 1.0) fails NotF
   claim fails == not amount.is_finite()
   claim if fails { identical(self, old self) }
   claim if succeeds { @has(key) and is_latest(@latest, old @latest, time) }
+
+  spec before = (old @sums).get(key) else Sum()
+  claim if succeeds {
+    identical(@sums[key], before.plus(Position(time, @half_life), amount))
+  }
+
   claim every other: K {
     other == key or identical(@sums.get(other), (old @sums).get(other))
   }
@@ -40,6 +47,7 @@ pub fn Scores.add(edit self, key: K, time: Moment, amount: F64 = 1.0) fails NotF
 // Returns a key's score as of the latest event for any key. An unknown key's is 0.
 pub fn Scores.score(self, key: K) -> F64 {
   claim not result.is_nan()
+  claim result == if @latest is some(last) { @score_at(key, last) } else { 0.0 }
 
   latest = @latest else return 0.0
   @as_of(key, latest)
@@ -48,6 +56,9 @@ pub fn Scores.score(self, key: K) -> F64 {
 pub fn Scores.score_at(self, key: K, time: Moment) -> F64 fails TooEarly {
   claim fails == is_early(time, @latest)
   claim if succeeds { not result.is_nan() }
+  claim if succeeds {
+    result == if @has(key) { @sums[key].value(Position(time, @half_life)) } else { 0.0 }
+  }
 
   refuse_if_early(time, @latest)
   @as_of(key, time)
