@@ -68,12 +68,18 @@ pub fn Scores.score_at(self, key: K, time: Moment) -> F64 fails TooEarly {
 // Of two keys whose scores read the same, the lesser comes first, but scores that are too small or
 // too large for a float keep their true order. This looks at every key.
 pub fn Scores.top(self, count: Size) -> List<Ranked<K>> {
+  claim identical(result, if @latest is some(last) { @top_at(count, last) } else { [] })
+
   latest = @latest else return []
   @top_as_of(count, latest)
 }
 
 pub fn Scores.top_at(self, count: Size, time: Moment) -> List<Ranked<K>> fails TooEarly {
   claim fails == is_early(time, @latest)
+  claim if succeeds { result.size == min(count, @key_count()) }
+  claim if succeeds {
+    every row in result { @has(row.key) and row.score == @score_at(row.key, time) }
+  }
 
   refuse_if_early(time, @latest)
   @top_as_of(count, time)
@@ -131,18 +137,18 @@ fn Scores.as_of(self, key: K, time: Moment) -> F64 {
 }
 
 // This borrows its key, so that only the winners' keys are copied.
-type Contender<K> { standing: Standing, key: read K, sum: read Sum }
+type Contender<K> { standing: Standing, key: read K }
 
 fn Scores.top_as_of(self, count: Size, time: Moment) -> List<Ranked<K>> {
   position = Position(time, @half_life)
   var contenders = List<Contender<K>>()
   for key, sum in @sums {
-    contenders.push(Contender { standing: sum.standing(position), key, sum })
+    contenders.push(Contender { standing: sum.standing(position), key })
   }
 
   winners = sorted.smallest(contenders, count, (a, b) => {
     if a.standing == b.standing { a.key < b.key } else { a.standing > b.standing }
   })
 
-  winners.map(winner => Ranked { key: winner.key, score: winner.sum.value(position) })
+  winners.map(winner => Ranked { key: winner.key, score: @sums[winner.key].value(position) })
 }

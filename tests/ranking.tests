@@ -124,3 +124,20 @@ test "no key is left out for a lower one" (
   later = (scores.latest else at(0)) + half_life * Int(wait)
   expect scores.top_at(keys.size, later).map(row => row.key) == order_of(scores)
 }
+
+test "any finite amounts at any times are ranked by their scores" (
+  plays: List<(u8, Event)>,
+  half_life: HalfLife,
+  count: u8,
+) {
+  var scores = Scores<Int>.new(half_life)
+  for (key, event) in plays {
+    if event.value.is_finite() { scores.add(key % 64, event.time, event.value) }
+  }
+
+  all = scores.top(scores.key_count())
+  expect Set.of(all.map(row => row.key)).size == scores.key_count()
+  expect all.map(row => -row.score).is_sorted()
+  expect is_ranked(all.filter(row => F64.smallest_normal() < row.score.abs() < F64.infinity()))
+  expect scores.top(count % 8) == all.first_items(count % 8)
+}
