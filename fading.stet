@@ -7,6 +7,8 @@
 // of them, the reference. Moving the reference by whole periods only changes a float's exponent,
 // which is exact, and what an event contributes doesn't depend on the events that came before it.
 
+part proofs/fading
+
 pub type HalfLife = Duration where it > 0s
 pub type Finite = F64 where it.is_finite()
 
@@ -25,6 +27,9 @@ pub type Position { period: Period, weight: F64 } where 1.0 <= weight <= 2.0
 pub fn Position.new(time: Moment, half_life: HalfLife) -> Position {
   claim 0 <= time.micros() - result.period * half_life.micros() < half_life.micros()
 
+  spec into_period = F64(time.micros() - result.period * half_life.micros())
+  claim result.weight == (into_period / F64(half_life.micros())).exp2()
+
   length = half_life.micros()
   elapsed = time.micros().floor_mod(length)
   Position { period: time.micros().floor_div(length), weight: (F64(elapsed) / F64(length)).exp2() }
@@ -39,7 +44,11 @@ pub type Sum { reference: Reference = no_reference, high: F64 = 0.0, low: F64 = 
   // These hold after any number of terms, since a float this large absorbs all that's added to it.
   claim @high.abs() <= 1e18 and @low.abs() <= 1e24
 
-pub fn Sum.new() -> Sum { Sum {} }
+pub fn Sum.new() -> Sum {
+  claim result.high == 0.0 and result.low == 0.0
+
+  Sum {}
+}
 
 pub fn Sum.add(edit self, at: Position, amount: Finite) {
   // The reference only moves forward, and where it ends up doesn't depend on the terms' order.
@@ -50,11 +59,22 @@ pub fn Sum.add(edit self, at: Position, amount: Finite) {
       max(old @reference, at.period + amount.frexp().1)
     }
 
+  // The new sum is the old one plus the amount, each halved for every period up to the reference.
+  // The amount is `frexp().0 * 2^frexp().1`, and the rounding is relative to the parts' sizes.
+  claim if amount == 0.0 {
+    identical(self, old self)
+  } else {
+    old_high = faded(old @high, @reference - old @reference)
+    old_low = faded(old @low, @reference - old @reference)
+    added = faded(amount.frexp().0 * at.weight, @reference - at.period - amount.frexp().1)
+    is_sum_of(@high, @low, old_high, old_low, added)
+  }
+
   // Zero has no exponent. Moving the reference for it could only wipe out smaller terms.
   if amount == 0.0 { return }
 
   (fraction, exponent) = amount.frexp()
-  prove fraction.abs() <= 1.0
+  prove 0.5 <= fraction.abs() <= 1.0
   faded_by = at.period + exponent
   if faded_by > @reference {
     @high = halved(@high, faded_by - @reference)
@@ -64,9 +84,11 @@ pub fn Sum.add(edit self, at: Position, amount: Finite) {
 
   prove @high.abs() <= 1e18 and @low.abs() <= 1e24
   (term, term_error) = two_product(fraction, at.weight)
-  (total, error) = two_sum(@high, halved(term, @reference - faded_by))
-  @high = total
-  @low += error + halved(term_error, @reference - faded_by)
+  age = @reference - faded_by
+  proof error_stays_small(term, term_error, age)
+  (high, low) = add_pairs(@high, @low, halved(term, age), halved(term_error, age))
+  @high = high
+  @low = low
 }
 
 // Returns the sum with one more term. It's for claims, which can't call a method that edits.
@@ -77,12 +99,19 @@ pub fn Sum.plus(self, at: Position, amount: Finite) -> Sum {
 }
 
 // Returns the sum as of a time. It's infinite if it's too large for a float at that time.
-pub fn Sum.value(self, at: Position) -> F64 { @value_times(1.0, at) }
+pub fn Sum.value(self, at: Position) -> F64 {
+  claim identical(result, @value_times(1.0, at))
+
+  @value_times(1.0, at)
+}
 
 // The factor goes in before the exponent does, so the product is right even if the sum alone would
 // be too large or too small for a float.
 pub fn Sum.value_times(self, factor: F64, at: Position) -> F64 {
   claim if factor.is_finite() { not result.is_nan() }
+  claim if factor.abs() <= 1e6 and is_exponent(@reference - at.period) {
+    result == (@high + @low) / at.weight * factor * two_to_the(@reference - at.period)
+  }
 
   scaled((@high + @low) / at.weight * factor, @reference - at.period)
 }
@@ -91,8 +120,15 @@ pub fn Sum.value_times(self, factor: F64, at: Position) -> F64 {
 pub fn Sum.divided_by(self, divisor: Sum) -> F64 {
   claim not result.is_nan()
 
+  spec quotient = (@high + @low) / (divisor.high + divisor.low)
+  spec exponent = @reference - divisor.reference
+  claim if quotient.is_finite() and is_exponent(exponent) {
+    result == quotient * two_to_the(exponent)
+  }
+
   // Both sums are finite, so only 0 / 0 could be NaN, and a zero needs no dividing.
   total = @high + @low
+  proof power_has_bits(@reference - divisor.reference)
   if total == 0.0 { return 0.0 }
   scaled(total / (divisor.high + divisor.low), @reference - divisor.reference)
 }
@@ -113,6 +149,11 @@ pub fn Sum.standing(self, at: Position) -> Standing {
 // It stands in for one call of `ldexp`, which proofs can only follow within a float's exponents.
 fn scaled(number: F64, exponent: Int) -> F64 {
   claim if not number.is_nan() { not result.is_nan() }
+  claim if number.is_finite() and is_exponent(exponent) {
+    result == number * two_to_the(exponent)
+  } by {
+    power_has_bits(exponent)
+  }
 
   last = exponent.clamp(-1022, 1023)
   number.ldexp((exponent - last).clamp(-1022, 1023)).ldexp(last)
@@ -123,13 +164,35 @@ fn scaled(number: F64, exponent: Int) -> F64 {
 fn halved(number: F64, times: Int) -> F64 {
   require times >= 0
   claim if number.is_finite() { result.abs() <= number.abs() }
+  claim if number.is_finite() { result == faded(number, times) } by { power_has_bits(-times) }
 
   if times >= 1023 { 0.0 } else { number * F64.from_bits(u64(1023 - times) << 52) }
+}
+
+// Adds two numbers that each have a high and a low part.
+fn add_pairs(high: F64, low: F64, term: F64, term_error: F64) -> (F64, F64) {
+  spec is_in_range = high.abs() <= 1e18
+    and low.abs() <= 1e24
+    and term.abs() <= 2.0
+    and term_error.abs() <= 2e-15 * term.abs() + 1e-40
+  claim if is_in_range { result.0.abs() <= 1e18 and result.1.abs() <= 1e24 }
+  claim if is_in_range { is_sum_of(result.0, result.1, high, low, term) }
+
+  (total, error) = two_sum(high, term)
+  proof if is_in_range {
+    adding_is_accurate(high, low, term, error, term_error)
+    prove (error + term_error).abs() <= 2e4
+  }
+
+  (total, low + (error + term_error))
 }
 
 // Returns the rounded sum and exactly what the rounding lost (Knuth's TwoSum).
 fn two_sum(a: F64, b: F64) -> (F64, F64) {
   claim if a.abs() <= 1e18 and b.abs() <= 2.0 { result.0.abs() <= 1e18 and result.1.abs() <= 1e4 }
+  claim if a.abs() <= 1e18 and b.abs() <= 2.0 {
+    result.0 == a + b and result.1.abs() <= 2e-15 * (a.abs() + b.abs()) + 1e-40
+  }
 
   total = a + b
   from_b = total - a
@@ -139,8 +202,31 @@ fn two_sum(a: F64, b: F64) -> (F64, F64) {
 // Returns the rounded product and exactly what the rounding lost. Without that, 2 and 5 would add
 // up to a slightly different sum than 7 does.
 fn two_product(a: F64, b: F64) -> (F64, F64) {
-  claim if a.abs() <= 1.0 and 1.0 <= b <= 2.0 { result.0.abs() <= 2.0 and result.1.abs() <= 1e-15 }
+  claim if 0.5 <= a.abs() <= 1.0 and 1.0 <= b <= 2.0 {
+    0.5 <= result.0.abs() <= 2.0 and result.1.abs() <= 5e-16
+  }
 
   product = a * b
   (product, a.mul_add(b, -product))
+}
+
+// The claims use these, which only double and halve.
+
+spec fn is_exponent(n: Int) -> Bool { -1022 <= n <= 1023 }
+
+spec fn two_to_the(n: Int) -> F64 {
+  decreases n.abs()
+
+  if n == 0 { 1.0 } else if n > 0 { 2.0 * two_to_the(n - 1) } else { 0.5 * two_to_the(n + 1) }
+}
+
+spec fn faded(number: F64, half_lives: Int) -> F64 {
+  if half_lives >= 1023 { 0.0 } else { number * two_to_the(-half_lives) }
+}
+
+// `high + low` is `a + b + c` up to rounding, and its parts are no larger than they need to be.
+spec fn is_sum_of(high: F64, low: F64, a: F64, b: F64, c: F64) -> Bool {
+  sizes = a.abs() + b.abs() + c.abs()
+  (high + low - (a + b + c)).abs() <= 1e-14 * sizes + 1e-30
+    and high.abs() + low.abs() <= 1.001 * sizes + 1e-30
 }
