@@ -7,7 +7,7 @@
 // of them, the reference. Moving the reference by whole periods only changes a float's exponent,
 // which is exact, and what an event contributes doesn't depend on the events that came before it.
 
-part proofs/fading
+part laws, proofs/fading
 
 pub type HalfLife = Duration where it > 0s
 pub type Finite = F64 where it.is_finite()
@@ -68,6 +68,11 @@ pub fn Sum.add(edit self, at: Position, amount: Finite) {
     old_low = faded(old @low, @reference - old @reference)
     added = faded(amount.frexp().0 * at.weight, @reference - at.period - amount.frexp().1)
     is_sum_of(@high, @low, old_high, old_low, added)
+  }
+
+  // At the start of a period, a first term isn't rounded at all.
+  claim if identical(old self, Sum()) and at.weight == 1.0 {
+    @high == amount.frexp().0 and @low == 0.0
   }
 
   // Zero has no exponent. Moving the reference for it could only wipe out smaller terms.
@@ -177,6 +182,9 @@ fn add_pairs(high: F64, low: F64, term: F64, term_error: F64) -> (F64, F64) {
     and term_error.abs() <= 2e-15 * term.abs() + 1e-40
   claim if is_in_range { result.0.abs() <= 1e18 and result.1.abs() <= 1e24 }
   claim if is_in_range { is_sum_of(result.0, result.1, high, low, term) }
+  claim if is_in_range and high == 0.0 and low == 0.0 {
+    result.0 == term and result.1 == term_error
+  }
 
   (total, error) = two_sum(high, term)
   proof if is_in_range {
@@ -206,7 +214,10 @@ fn two_product(a: F64, b: F64) -> (F64, F64) {
     0.5 <= result.0.abs() <= 2.0 and result.1.abs() <= 5e-16
   }
 
+  claim if a.abs() <= 1.0 and b == 1.0 { result.0 == a and result.1 == 0.0 }
+
   product = a * b
+  prove if a.abs() <= 1.0 and b == 1.0 { product == a and a.mul_add(1.0, -a) == 0.0 }
   (product, a.mul_add(b, -product))
 }
 

@@ -53,3 +53,19 @@ proof fn adding_is_accurate(high: F64, low: F64, term: F64, error: F64, term_err
   prove (low + (error + term_error)).abs()
     <= 1.0001 * low.abs() + 1e-5 * (high.abs() + term.abs()) + 1e-35
 }
+
+proof fn weight_cancels(high: F64, low: F64, fraction: F64, weight: F64) {
+  require high.abs() <= 1e18, low.abs() <= 1e24, fraction.abs() <= 1.0, 1.0 <= weight <= 2.0
+  require is_sum_of(high, low, 0.0, 0.0, fraction * weight)
+
+  claim ((high + low) / weight - fraction).abs() <= 1e-13
+  claim if weight == 1.0 and high == fraction and low == 0.0 { (high + low) / weight == fraction }
+
+  prove (high + low - fraction * weight).abs() <= 3e-14
+
+  if weight == 1.0 and low == 0.0 {
+    prove high + low == high
+    prove identical(weight, 1.0)
+    prove (high + low) / 1.0 == high + low
+  }
+}
