@@ -7,7 +7,7 @@
 // of them, the reference. Moving the reference by whole periods only changes a float's exponent,
 // which is exact, and what an event contributes doesn't depend on the events that came before it.
 
-part laws, proofs/fading
+part laws, proofs/fading, proofs/order
 
 pub type HalfLife = Duration where it > 0s
 pub type Finite = F64 where it.is_finite()

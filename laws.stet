@@ -64,3 +64,41 @@ pub proof fn an_event_starts_at_its_amount(at: Position, amount: Finite) {
   prove is_sum_of(sum.high, sum.low, 0.0, 0.0, amount.frexp().0 * at.weight)
   weight_cancels(sum.high, sum.low, amount.frexp().0, at.weight)
 }
+
+spec fn total_of(sum: Sum) -> F64 { sum.high + sum.low }
+
+// What rounding is measured against: the sum's parts, and 2 for the most that an event can add.
+spec fn size_of(sum: Sum) -> F64 { sum.high.abs() + sum.low.abs() + 2.0 }
+
+// Rule 2: whatever came before them, two events leave the same sum in either order, up to rounding.
+pub proof fn two_events_can_swap(
+  sum: Sum,
+  at: Position,
+  amount: Finite,
+  other_at: Position,
+  other: Finite,
+) {
+  spec one_way = sum.plus(at, amount).plus(other_at, other)
+  spec other_way = sum.plus(other_at, other).plus(at, amount)
+  claim one_way.reference == other_way.reference
+  claim (total_of(one_way) - total_of(other_way)).abs() <= 1e-12 * size_of(sum)
+
+  if amount != 0.0 and other != 0.0 {
+    two_events(sum, at, amount, other_at, other)
+    two_events(sum, other_at, other, at, amount)
+    reference = one_way.reference
+    prove other_way.reference == reference
+    both_orders_agree(
+      total_of(one_way),
+      total_of(other_way),
+      rest_of(sum, reference),
+      rest_of_event(at, amount, reference),
+      rest_of_event(other_at, other, reference),
+      size_of(sum),
+    )
+  } else {
+    prove total_of(one_way) == total_of(other_way)
+    prove total_of(one_way) - total_of(other_way) == 0.0
+    prove 2.0 <= size_of(sum) <= 1e25
+  }
+}

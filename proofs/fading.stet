@@ -1,3 +1,5 @@
+// Lemmas about powers of two, and about the rounding in one add.
+
 part of fading
 
 spec fn from_exponent(n: Int) -> F64 { F64.from_bits(u64(1023 + n.clamp(-1022, 1023)) << 52) }
