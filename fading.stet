@@ -217,7 +217,6 @@ fn two_product(a: F64, b: F64) -> (F64, F64) {
   claim if a.abs() <= 1.0 and b == 1.0 { result.0 == a and result.1 == 0.0 }
 
   product = a * b
-  prove if a.abs() <= 1.0 and b == 1.0 { product == a and a.mul_add(1.0, -a) == 0.0 }
   (product, a.mul_add(b, -product))
 }
 

@@ -63,11 +63,5 @@ proof fn weight_cancels(high: F64, low: F64, fraction: F64, weight: F64) {
   claim ((high + low) / weight - fraction).abs() <= 1e-13
   claim if weight == 1.0 and high == fraction and low == 0.0 { (high + low) / weight == fraction }
 
-  prove (high + low - fraction * weight).abs() <= 3e-14
-
-  if weight == 1.0 and low == 0.0 {
-    prove high + low == high
-    prove identical(weight, 1.0)
-    prove (high + low) / 1.0 == high + low
-  }
+  if weight == 1.0 and low == 0.0 { prove (high + low) / 1.0 == high + low }
 }

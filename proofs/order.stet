@@ -16,8 +16,6 @@ proof fn share_halves(n: Int) {
 
   power_has_bits(-n)
   power_has_bits(-n - 1)
-  if n == 1022 { prove share(n) <= 1e-300 and share(n + 1) == 0.0 }
-  if n < 1022 { prove share(n + 1) == 0.5 * share(n) }
 }
 
 proof fn shares_multiply(m: Int, n: Int) {
@@ -126,8 +124,6 @@ proof fn fading_twice(number: F64, m: Int, n: Int, size: F64) {
   claim (number * share(m + n)).abs() <= 1.01 * size and 0.0 <= share(m + n) <= 1.0
 
   share_halves(m)
-  share_halves(n)
-  share_halves(m + n)
   shares_multiply(m, n)
   share_is_no_larger(number, share(m + n))
   product_regroups(number, share(m), share(n), share(m + n), size)
@@ -143,7 +139,7 @@ proof fn product_regroups(number: F64, a: F64, b: F64, both: F64, size: F64) {
 proof fn share_is_no_larger(number: F64, part: F64) {
   require number.abs() <= 1e30, 0.0 <= part <= 1.0
 
-  claim (number * part).abs() <= 1.001 * number.abs() + 1e-30 by { cases number >= 0.0 }
+  claim (number * part).abs() <= 1.001 * number.abs() + 1e-30
 }
 
 proof fn parts_fade_together(high: F64, low: F64, kept: F64) {
@@ -153,10 +149,6 @@ proof fn parts_fade_together(high: F64, low: F64, kept: F64) {
   claim (high + low).abs() <= 1.001 * size and ((high + low) * kept).abs() <= 1.01 * size
   claim (high * kept).abs() + (low * kept).abs() <= 1.01 * size
   claim ((high + low) * kept - (high * kept + low * kept)).abs() <= 2e-15 * size
-
-  share_is_no_larger(high, kept)
-  share_is_no_larger(low, kept)
-  share_is_no_larger(high + low, kept)
 }
 
 proof fn parts_regroup(high: F64, low: F64, a: F64, b: F64, c: F64, both: F64, size: F64) {
@@ -168,12 +160,7 @@ proof fn parts_regroup(high: F64, low: F64, a: F64, b: F64, c: F64, both: F64, s
   claim (high + low - (both + c)).abs() <= 3e-14 * size
   claim high.abs() + low.abs() + 2.0 <= 3.1 * size
 
-  prove a.abs() + b.abs() + c.abs() <= 2.02 * size
-  prove (high + low - (a + b + c)).abs() <= 2.1e-14 * size
-  prove (a + b).abs() <= 1.02 * size and both.abs() <= 1.03 * size
-
   adding_keeps_distance(both, a + b, c, size)
-  prove (a + b + c).abs() <= 2.1 * size and (high + low).abs() <= 2.2 * size
 
   distances_add(high + low, a + b + c, both + c, size)
 }
@@ -182,12 +169,7 @@ proof fn adding_keeps_distance(a: F64, b: F64, c: F64, size: F64) {
   require 2.0 <= size <= 1e25, a.abs() <= 1.03 * size, b.abs() <= 1.03 * size, c.abs() <= 2.0
   require (a - b).abs() <= 2e-15 * size
 
-  claim (a + c - (b + c)).abs() <= 4e-15 * size by {
-    cases a - b >= 0.0
-    cases a + c - (b + c) >= 0.0
-    cases a + c >= 0.0
-    cases b + c >= 0.0
-  }
+  claim (a + c - (b + c)).abs() <= 4e-15 * size
 }
 
 proof fn distances_add(a: F64, b: F64, c: F64, size: F64) {
@@ -203,9 +185,7 @@ proof fn fading_distributes(total: F64, a: F64, b: F64, kept: F64, size: F64) {
 
   claim (total * kept - (a * kept + b * kept)).abs() <= 1e-13 * size
 
-  share_is_no_larger(total - (a + b), kept)
   prove total.abs() <= 3.0 * size
-  prove (total * kept - (a * kept + b * kept) - (total - (a + b)) * kept).abs() <= 2e-14 * size
 }
 
 proof fn errors_add_up(
