@@ -63,7 +63,9 @@ key is of any ordered type that holds no float.
 ## Cost and accuracy
 
 `Average` and `Rate` have a fixed size, and `Scores` keeps 24 bytes for each key in a hash map. An
-`add` takes constant time, plus the map's lookup. `top` and `discard_faded` look at every key.
+`add` takes constant time, plus the map's lookup. `top` and `discard_faded` look at every key. When
+`discard_faded` drops a key it frees the spare room, while `remove` keeps the room for later keys.
+
 bench/main.stet measured 20 to 30 ns for an event, 30 to 45 ns with a million integer keys, and about
 20 ms for the top 10 of those. After 20 million events, in any of three orders, its answers were
 within 2 parts in 10^15 of the closed form. Where positive and negative amounts cancel, the error is
@@ -71,21 +73,48 @@ relative to their sizes, and not to what's left.
 
 ## What's proved
 
+**The calls**
 - `add` refuses exactly the numbers that are NaN or infinite, and a refusal changes nothing.
 - `latest` is the latest time that was added, and the `_at` reads refuse exactly the earlier times.
-- The sums inside never overflow or become NaN, whatever the times, the values or the number of
-  events. Their reference time only moves forward, and ends up the same in any order of arrival.
-- An average is `none` exactly when nothing has been added, and otherwise it's a number from the
-  lowest value to the highest. No average, weight, rate or score is ever NaN.
+  A read without `_at` is the one with it, as of `latest`.
+- Each accepted event goes into the right sums once, with its own time and amount. A weight, a rate
+  and a score are each their sum as of the time that was asked for.
+- An average is `none` exactly when nothing has been added. Otherwise it's the ratio of its two
+  sums, clamped so that it's always from the lowest value to the highest.
+- No average, weight, rate or score is ever NaN.
+- `top` returns as many rows as were asked for, or as there are keys, and each has its key's score.
 - Adding to a key or removing it leaves what's stored for every other key as it was.
-- `discard_faded` drops exactly the keys whose computed score is within the threshold, and leaves
-  the others as they were. Computing that score is only tested.
-- Adding to an `Average` or a `Rate` never allocates.
+- `discard_faded` drops exactly the keys whose score is within the threshold, and leaves the others
+  as they were.
+- Adding to an `Average` or a `Rate` never allocates. Adding to `Scores` changes only the latest
+  time and that key's sum, and makes an entry only for a new key.
 
-The proofs about `Scores` are checked for `Int` keys, and those about the calls that the demo makes
-for `Text` too. The compiler ensures that a read can't change anything.
+**The sums behind them** (fading.stet and laws.stet)
+- They never overflow or become NaN, whatever the times, the values or the number of events. Their
+  reference time only moves forward, and ends up the same in any order of arrival.
+- One `add` leaves the old sum plus the event, each halved for its age, to within about 1 part in
+  10^14 of their sizes, plus about 10^-30 of the event that counts for most.
+- A first event reads as its amount at its own time, to within 2 parts in 10^13.
+- Whole half-lives are exact. A read that's `n` half-lives later has the same digits, times 2^-n.
+  An event leaves the very same sum as one that's `n` half-lives later and 2^-n of the amount.
+- Two events in a row leave the same sum in either order, up to rounding. The bound is 10^-12 of the
+  sum's inner size, which is at worst a few times its largest event, times the number of events.
 
-**Only tested:** the numbers themselves, which is to say the halving, the agreement between orders
-of arrival, and the ranking. They're compared with a model that keeps every event, and with closed
-forms on long streams. **Checked at run time:** that an event's weight within its half-life, which
-comes from `exp2`, is between 1 and 2.
+**Where the proofs stop**
+- They take from std that `frexp` splits an amount into its digits and its exponent, and that
+  `exp2` gives the weight within a half-life. That those are the right numbers is only tested.
+- Those about a read's value need its exponent to fit a float. That leaves out a sum whose largest
+  event, once faded, is under about 10^-308 or over about 10^308, and an average of such values.
+  The one about an average's ratio also needs its total weight not to be zero, which is only tested.
+- Those about `Scores` are checked for `Int` keys, and those about the calls that the demo makes for
+  `Text` too. The compiler ensures that a read can't change anything.
+
+**Only tested**
+- Fading by part of a half-life, and how rounding adds up over many events in any order. They're
+  compared with a model that keeps every event, with integer arithmetic on whole half-lives, and
+  with closed forms on long streams.
+- Which keys `top` picks, that none comes twice, and their order and ties.
+- That an event for a known key allocates nothing, and that `discard_faded` gives memory back.
+
+**Checked at run time:** that an event's weight within its half-life is between 1 and 2, and
+that each key that `top` picks is one that's kept. **Only measured:** the time that a call takes.
