@@ -109,7 +109,8 @@ test "no key is left out for a lower one" (
     keys.add(number % 16)
   }
 
-  now = (scores.latest else at(0)) + (half_life / 7) * Int(wait)
+  latest = scores.latest else at(0)
+  now = latest + (half_life / 7) * Int(wait)
   all = scores.top_at(keys.size, now)
   expect all.map(row => row.key).sorted() == keys.keys().sorted()
   expect all.all(row => row.score == scores.score_at(row.key, now))
@@ -121,7 +122,9 @@ test "no key is left out for a lower one" (
     expect scores.score_at(key, now).is_near(all[place].score, 5e-16 * all[place].score.abs())
   }
 
-  later = (scores.latest else at(0)) + half_life * Int(wait)
+  // A Moment is clamped to its range, so this waits only for the whole half-lives that fit.
+  half_lives = (latest + half_life * Int(wait) - latest) / half_life
+  later = latest + half_life * half_lives
   expect scores.top_at(keys.size, later).map(row => row.key) == order_of(scores)
 }
 
