@@ -65,6 +65,7 @@ key is of any ordered type that holds no float.
 `Average` and `Rate` have a fixed size, and `Scores` keeps 24 bytes for each key in a hash map. An
 `add` takes constant time, plus the map's lookup. `top` and `discard_faded` look at every key. When
 `discard_faded` drops a key it frees the spare room, while `remove` keeps the room for later keys.
+A `Str` that's passed for a `Text` key is copied for each call, even if the key is known.
 
 bench/main.stet measured 20 to 30 ns for an event, 30 to 45 ns with a million integer keys, and about
 20 ms for the top 10 of those. After 20 million events, in any of three orders, its answers were
@@ -114,7 +115,8 @@ relative to their sizes, and not to what's left.
   compared with a model that keeps every event, with integer arithmetic on whole half-lives, and
   with closed forms on long streams.
 - Which keys `top` picks, that none comes twice, and their order and ties.
-- That an event for a known key allocates nothing, and that `discard_faded` gives memory back.
+- That an event for a known key allocates nothing but the copy of a `Str`, and that
+  `discard_faded` gives memory back.
 
 **Checked at run time:** that an event's weight within its half-life is between 1 and 2, and
 that each key that `top` picks is one that's kept. **Only measured:** the time that a call takes.

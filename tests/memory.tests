@@ -17,6 +17,16 @@ test "an event for a known key allocates nothing, in order or not" {
   for round in 0..100 { expect fill(edit scores, 100, at(step * round)) == 0 }
 }
 
+test "a known Text key allocates nothing, and a borrowed string only its own copy" {
+  var scores = Scores<Text>.new(10s)
+  song = "la".repeat(each(1, 50, 5000))
+  scores.add(song, at(0))
+  for second in 0..100 {
+    expect sim.bytes_allocated(() => scores.add(song, at(second))) == 0
+    expect sim.bytes_allocated(() => scores.add(song[..], at(second))) <= song.size
+  }
+}
+
 // A test can't see memory being freed. But room that was given back has to be asked for again.
 test "discarding keys gives their memory back, however many there were" {
   costs = [17, 10_000].map(peak => {
