@@ -99,7 +99,7 @@ relative to their sizes, and not to what's left.
 - Whole half-lives are exact. A read that's `n` half-lives later has the same digits, times 2^-n.
   An event leaves the very same sum as one that's `n` half-lives later and 2^-n of the amount.
 - Two events in a row leave the same sum in either order, up to rounding. The bound is 10^-12 of the
-  sum's inner size, which is at worst a few times its largest event, times the number of events.
+  sum's inner size, so it loosens as events pile up. How fast that size grows isn't proved.
 
 **Where the proofs stop**
 - They take from std that `frexp` splits an amount into its digits and its exponent, and that
