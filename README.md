@@ -52,7 +52,8 @@ key is of any ordered type that holds no float.
 - **A NaN or an infinity** fails with `NotFinite`. Any finite number is accepted, even a negative one.
 - **A read before the latest event** fails with `TooEarly`. If your clock can step back, or events
   come from other machines' clocks, read at `max(now, rate.latest else now)`. Check timestamps from
-  outside before you add them, since one far in the future fades everything else.
+  outside before you add them. One far in the future fades everything else, so `discard_faded` would
+  drop every other key, and removing its key doesn't undo that.
 - **Keys stay until you drop them.** Call `discard_faded` now and then, which forgets each key whose
   score is within the threshold of zero. A key that comes back starts from nothing.
 - **`top` puts the best first,** and the lesser key first in a tie, which is two scores that read
