@@ -131,6 +131,9 @@ pub fn Scores.discard_faded(edit self, time: Moment, threshold: F64) -> ignorabl
   before - @sums.size
 }
 
+// Says that nothing later than `time` has really happened. So far it does nothing about that.
+pub fn Scores.discard_after(edit self, time: Moment) -> ignorable Size { 0 }
+
 fn Scores.as_of(self, key: K, time: Moment) -> F64 {
   sum = @sums.get(key) else return 0.0
   sum.value(Position(time, @half_life))
