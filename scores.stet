@@ -132,7 +132,17 @@ pub fn Scores.discard_faded(edit self, time: Moment, threshold: F64) -> ignorabl
 }
 
 // Says that nothing later than `time` has really happened. So far it does nothing about that.
-pub fn Scores.discard_after(edit self, time: Moment) -> ignorable Size { 0 }
+pub fn Scores.discard_after(edit self, time: Moment) -> ignorable Size {
+  // Whatever was added before, no read from `time` on is refused.
+  claim every later: Moment { later < time or not is_early(later, @latest) }
+
+  // A key that stays has lost nothing.
+  claim every key, sum in @sums { identical((old @sums).get(key), some(sum)) }
+  claim @half_life == old @half_life
+  claim result == (old self).key_count() - @key_count()
+
+  0
+}
 
 fn Scores.as_of(self, key: K, time: Moment) -> F64 {
   sum = @sums.get(key) else return 0.0

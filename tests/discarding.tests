@@ -45,34 +45,45 @@ test "a bad threshold or an early time discards nothing" {
 }
 
 type Song = Int where 0 <= it < 4
-type Step = add(Song, i8, i8) | remove(Song) | discard(u8, u8)
+type Step = add(Song, i8, i8) | remove(Song) | discard(u8, u8) | discard_after(i8)
 
 test "any mix of calls agrees with a log of each key's events" (steps: List<Step>) {
-  var scores = Scores<Int>.new(37s), logs = Map<Int, List<Event>>(), latest = at(-128)
+  var scores = Scores<Int>.new(37s), logs = Map<Int, List<Event>>()
+  var latest: Moment? = none
   for step in steps {
     match step {
       :add(song, second, amount) => {
         event = Event { time: at(second), value: F64(amount) }
         scores.add(song, event.time, event.value)
         logs.get_or_insert(song, []).push(event)
-        latest = max(latest, event.time)
+        latest = max(latest else event.time, event.time)
       }
       :remove(song) => expect scores.remove(song) == (logs.swap_remove(song) is not none)
       :discard(wait, level) => {
         // No score is within rounding of such a threshold, so the model can't fairly disagree.
         threshold = F64(level) / 8.0 + 0.0123456789
-        now = latest + 1s * Int(wait)
+        now = (latest else at(-128)) + 1s * Int(wait)
         before = logs.size
         logs.retain((_, events) => model.total(events, 37s, now).abs() > threshold)
         expect scores.discard_faded(now, threshold) == before - logs.size
       }
+      :discard_after(second) => {
+        before = logs.size
+        if latest is some(last) and last > at(second) {
+          logs.retain((_, events) => not events.any(event => event.time > at(second)))
+          latest = model.latest(logs.values().flat_map(events => events))
+        }
+
+        expect scores.discard_after(at(second)) == before - logs.size
+      }
     }
 
-    expect scores.key_count() == logs.size
+    expect scores.key_count() == logs.size and scores.latest == latest
     for song, events in logs {
-      expected = model.total(events, 37s, latest)
+      last = latest else panic("a key has an event")
+      expected = model.total(events, 37s, last)
       expect scores.has(song)
-      expect scores.score(song).is_near(expected, model.tolerance(events, 37s, latest))
+      expect scores.score(song).is_near(expected, model.tolerance(events, 37s, last))
     }
   }
 }

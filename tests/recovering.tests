@@ -1,5 +1,7 @@
 // Recovering a ranking from a timestamp in the future, with `discard_after`.
-import decay { Ranked, Scores, TooEarly }
+import decay { HalfLife, Scores, TooEarly }
+import random
+import ./model { Event, Nearby }
 
 const midnight = Moment.from_seconds(1_799_971_200)
 const ten_years_on = midnight + 3653 * 24h
@@ -42,4 +44,47 @@ test "it recovers even if the culprit was removed already" {
 
   expect songs.discard_after(hour(12)) == 0 and songs.latest == hour(11)
   expect top_ten(songs, hour(12)) == [("Jig", 2.0), ("Reel", 0.5)]
+}
+
+type Song = Int where 0 <= it < 8
+
+data Play { song: Song, event: Event }
+
+fn scores_of(plays: [Play], half_life: HalfLife) -> Scores<Int> {
+  var scores = Scores<Int>.new(half_life)
+  for play in plays { scores.add(play.song, play.event.time, play.event.value) }
+  scores
+}
+
+// The good plays are recent enough to count. The stray ones have any time and any finite amount.
+test "in any order of arrival, what's left is as if the keys with later events had never come" (
+  good: List<(Song, Nearby)>,
+  stray: List<Play>,
+  time: Moment,
+  half_life: HalfLife,
+  wait: u8,
+  seed: Int,
+) {
+  var plays = stray.filter(play => play.event.value.is_finite())
+  for (song, nearby) in good {
+    event = nearby.event(time, half_life)
+    age = max(event.time - time, time - event.time)
+    plays.push(Play { song, event: Event { ..event, time: time - age } })
+  }
+
+  culprits = Set.of(plays.filter(play => play.event.time > time).map(play => play.song))
+  var rng = random.new(seed)
+  for _ in 0..3 {
+    rng.shuffle(edit plays)
+    var scores = scores_of(plays, half_life)
+    unharmed = scores_of(plays.filter(play => not culprits.has(play.song)), half_life)
+    expect scores.discard_after(time) == culprits.size
+    expect scores.latest == unharmed.latest and scores.top(8) == unharmed.top(8)
+    for now in [time, time + (half_life / 7) * Int(wait)] {
+      expect scores.top_at(8, now) == unharmed.top_at(8, now)
+      for song in 0..8 {
+        expect scores.score_at(song, now) == unharmed.score_at(song, now)
+      }
+    }
+  }
 }
