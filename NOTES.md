@@ -1,11 +1,6 @@
 # Notes
 
 ## Open questions
-- **Should a caller be able to recover from a timestamp that's far in the future?** Today they
-  can't, since the package has no clock to judge one by. After one such event, for any key, reads at
-  the real time fail with `TooEarly`, and reads as of `latest` show every other key as faded.
-  Removing the key doesn't help. `Scores` could take `latest` from the keys that remain, at the cost
-  of a time for each key and a slower `remove`.
 - **Is it "rounding" if huge amounts that cancel take a small one with them?** It's taken to be.
   At one time, `F64.max_value()`, its negative and 1 give a score of 0, and so can 1, 1e40 and
   -1e40. So a huge amount is no way to pin a key and later unpin it. Exact sums would keep the 1, at
@@ -32,11 +27,18 @@
 7. An accumulator never grows or slows down, however many events it has seen.
 8. A ranking puts the best first and leaves out no better key. Of two scores that read the same, the
    lesser key's is first, unless they're too small or too large for a float.
+9. After `discard_after(time)`, no read at that time or later is refused, until a later event is
+   added.
+10. `discard_after` drops only keys with an event after that time. At that time or later, each key
+    that stays reads exactly as if the dropped keys had never been added.
+11. What `discard_after` drops, and what `latest` becomes, don't depend on the order in which the
+    events arrived.
 
 ## Other rules
 - A rate or a score that's too large for a float reads as infinity, and is right again once it has
   faded enough.
-- An amount of zero is still an event. It moves `latest`, and adds its key.
-- Removing or discarding keys never moves `latest`, so the latest event may be a forgotten key's.
+- An amount of zero is still an event. It moves `latest`, adds its key, and counts for
+  `discard_after`.
+- `remove` and `discard_faded` never move `latest`, so the latest event may be a forgotten key's.
 - `discard_faded` refuses a threshold that's NaN or infinite, and a time before the latest event. A
   negative threshold discards nothing.

@@ -41,8 +41,8 @@ demo/main.stet is a longer example, which `stet run demo/main.stet` builds and r
 
 A time is a `Moment`, and a half-life is a positive `Duration`. Any other half-life panics, so test
 one from a setting with `HalfLife.of(duration)`. Each type has the fields `half_life` and `latest`.
-`Scores` also has `has(key)`, `key_count()`, `remove(key)` and `discard_faded(time, threshold)`. A
-key is of any ordered type that holds no float.
+`Scores` also has `has(key)`, `key_count()`, `remove(key)`, `discard_faded(time, threshold)` and
+`discard_after(time)`. A key is of any ordered type that holds no float.
 
 - **An empty average** is `none`. An empty rate and an unknown key's score are 0.
 - **Silence doesn't change an average,** since all of its weights fade together. `weight_at` says
@@ -52,8 +52,7 @@ key is of any ordered type that holds no float.
 - **A NaN or an infinity** fails with `NotFinite`. Any finite number is accepted, even a negative one.
 - **A read before the latest event** fails with `TooEarly`. If your clock can step back, or events
   come from other machines' clocks, read at `max(now, rate.latest else now)`. Check timestamps from
-  outside before you add them. One far in the future fades everything else, so `discard_faded` would
-  drop every other key, and removing its key doesn't undo that.
+  outside before you add them, since one far in the future fades everything else (see below).
 - **Keys stay until you drop them.** Call `discard_faded` now and then, which forgets each key whose
   score is within the threshold of zero. A key that comes back starts from nothing.
 - **`top` puts the best first,** and the lesser key first in a tie, which is two scores that read
@@ -61,11 +60,35 @@ key is of any ordered type that holds no float.
   keep their true order instead, so the order holds even after they have faded to 0. Time alone can
   only swap two keys whose scores are within rounding of each other.
 
+## Recovering from a timestamp in the future
+
+The package can't know which timestamps are wrong, so it accepts them all. After one that's far in
+the future, reads at the real time fail, and as of `latest` every other key has faded. Removing its
+key doesn't help. To get a ranking back, say that nothing later than now has really happened:
+
+```stet
+songs.discard_after(now)
+best = songs.top_at(10, now)
+```
+
+`discard_after(time)` forgets each key that has an event later than that time, whatever its amount,
+and returns how many keys it forgot. `latest` goes back to the latest event of the keys that remain,
+or to `none`, even if you had removed the culprit already. If `latest` isn't later than that time,
+nothing changes. The call never fails.
+
+- **The key with the wrong date loses its good events too.** The other keys lose nothing.
+- **A clock that's only a little ahead counts as well.** To spare such keys, pass a time like
+  `now + 5m`, and then read at the later of now and `latest`.
+- **Recover before you call `discard_faded`.** As of the wrong date it would drop every other key,
+  and nothing brings those back.
+- **An `Average` or a `Rate` can't recover,** and has to be replaced by a new one.
+
 ## Cost and accuracy
 
-`Average` and `Rate` have a fixed size, and `Scores` keeps 24 bytes for each key in a hash map. An
-`add` takes constant time, plus the map's lookup. `top` and `discard_faded` look at every key. When
-`discard_faded` drops a key it frees the spare room, while `remove` keeps the room for later keys.
+`Average` and `Rate` have a fixed size, and `Scores` keeps 32 bytes for each key in a hash map. An
+`add` takes constant time, plus the map's lookup. `top` and `discard_faded` look at every key, and
+so does `discard_after` if `latest` is later than its time. Discarding a key frees the spare room,
+while `remove` keeps the room for later keys.
 A `Str` that's passed for a `Text` key is copied for each call, even if the key is known.
 
 bench/main.stet measured 20 to 30 ns for an event, 30 to 45 ns with a million integer keys, and about
@@ -77,8 +100,10 @@ relative to their sizes, and not to what's left.
 
 **The calls**
 - `add` refuses exactly the numbers that are NaN or infinite, and a refusal changes nothing.
-- `latest` is the latest time that was added, and the `_at` reads refuse exactly the earlier times.
-  A read without `_at` is the one with it, as of `latest`.
+- `add` leaves `latest` at the later of what it was and the event's time, and does the same for the
+  time that `Scores` keeps for that key. `remove` and `discard_faded` never move `latest`.
+- The `_at` reads refuse exactly the times before `latest`. A read without `_at` is the one with it,
+  as of `latest`.
 - Each accepted event goes into the right sums once, with its own time and amount. A weight, a rate
   and a score are each their sum as of the time that was asked for.
 - An average is `none` exactly when nothing has been added. Otherwise it's the ratio of its two
@@ -88,8 +113,12 @@ relative to their sizes, and not to what's left.
 - Adding to a key or removing it leaves what's stored for every other key as it was.
 - `discard_faded` drops exactly the keys whose score is within the threshold, and leaves the others
   as they were.
+- `discard_after` drops exactly the keys whose latest event is after its time, returns their number,
+  and leaves the others as they were. No read from that time on is then refused. If `latest` was
+  later, it becomes the latest of the remaining keys' times, or `none` if there are no keys.
+  Otherwise nothing changes.
 - Adding to an `Average` or a `Rate` never allocates. Adding to `Scores` changes only the latest
-  time and that key's sum, and makes an entry only for a new key.
+  time and that key's sum and time, and makes an entry only for a new key.
 
 **The sums behind them** (fading.stet and laws.stet)
 - They never overflow or become NaN, whatever the times, the values or the number of events. Their
@@ -116,8 +145,10 @@ relative to their sizes, and not to what's left.
   compared with a model that keeps every event, with integer arithmetic on whole half-lives, and
   with closed forms on long streams.
 - Which keys `top` picks, that none comes twice, and their order and ties.
+- That a whole history, in any order of arrival, reads after `discard_after` as if the dropped keys
+  had never been added. The proofs cover each of its calls, one at a time.
 - That an event for a known key allocates nothing but the copy of a `Str`, and that
-  `discard_faded` gives memory back.
+  `discard_faded` and `discard_after` give memory back.
 
 **Checked at run time:** that an event's weight within its half-life is between 1 and 2, and
 that each key that `top` picks is one that's kept. **Only measured:** the time that a call takes.

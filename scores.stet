@@ -5,9 +5,15 @@ part of decay
 pub type Scores<K: Key + Ordered + Copy + Owned> {
   pub readonly half_life: HalfLife,
   pub readonly latest: Moment? = none,  // The time of the latest event for any key.
-  sums: Map<K, Sum> = Map(),
+  tallies: Map<K, Tally> = Map(),
 }
-  claim if @latest is none { @sums.size == 0 }
+  claim if @latest is none { @tallies.size == 0 }
+  claim if @latest is some(last) {
+    every _, tally in @tallies { tally.latest <= last }
+  }
+
+// What's kept of one key's events: their sum, and the time of the latest, whatever its amount.
+type Tally { sum: Sum, latest: Moment }
 
 pub data Ranked<K> { key: K, score: F64 }
 
@@ -24,23 +30,26 @@ pub fn Scores.add(edit self, key: K, time: Moment, amount: F64 = 1.0) fails NotF
   claim if fails { identical(self, old self) }
   claim if succeeds { @has(key) and is_latest(@latest, old @latest, time) }
 
-  spec before = (old @sums).get(key) else Sum()
+  spec before = (old @tallies).get(key)
   claim if succeeds {
-    identical(@sums[key], before.plus(Position(time, @half_life), amount))
+    identical(@tallies[key].sum, (before?.sum else Sum()).plus(Position(time, @half_life), amount))
+      and is_latest(@tallies[key].latest, before?.latest, time)
   }
 
   claim every other: K {
-    other == key or identical(@sums.get(other), (old @sums).get(other))
+    other == key or identical(@tallies.get(other), (old @tallies).get(other))
   }
 
-  // Nothing is kept for an event but its key's sum and the latest time.
-  claim identical(self, Scores { ..old self, sums: @sums, latest: @latest })
+  // Nothing is kept for an event but its key's tally and the latest time.
+  claim identical(self, Scores { ..old self, tallies: @tallies, latest: @latest })
   claim if succeeds {
     @key_count() == (old self).key_count() + Int(not (old self).has(key))
   }
 
   term = finite(amount)
-  @sums.get_or_insert(key, Sum()).add(Position(time, @half_life), term)
+  edit tally = @tallies.get_or_insert(key, Tally { sum: Sum(), latest: time })
+  tally.sum.add(Position(time, @half_life), term)
+  tally.latest = max(tally.latest, time)
   @latest = later_of(@latest, time)
 }
 
@@ -57,7 +66,7 @@ pub fn Scores.score_at(self, key: K, time: Moment) -> F64 fails TooEarly {
   claim fails == is_early(time, @latest)
   claim if succeeds { not result.is_nan() }
   claim if succeeds {
-    result == if @has(key) { @sums[key].value(Position(time, @half_life)) } else { 0.0 }
+    result == if @has(key) { @tallies[key].sum.value(Position(time, @half_life)) } else { 0.0 }
   }
 
   refuse_if_early(time, @latest)
@@ -86,20 +95,20 @@ pub fn Scores.top_at(self, count: Size, time: Moment) -> List<Ranked<K>> fails T
 }
 
 // Returns whether a key is being kept, even if its score has faded to 0.
-pub fn Scores.has(self, key: K) -> Bool { @sums.has(key) }
+pub fn Scores.has(self, key: K) -> Bool { @tallies.has(key) }
 
-pub fn Scores.key_count(self) -> Size { @sums.size }
+pub fn Scores.key_count(self) -> Size { @tallies.size }
 
 // Forgets a key, and returns whether it was being kept. `latest` stays as it is.
 pub fn Scores.remove(edit self, key: K) -> ignorable Bool {
   claim result == (old self).has(key) and not @has(key)
   claim @key_count() == (old self).key_count() - Int(result)
-  claim identical(self, Scores { ..old self, sums: @sums })
+  claim identical(self, Scores { ..old self, tallies: @tallies })
   claim every other: K {
-    other == key or identical(@sums.get(other), (old @sums).get(other))
+    other == key or identical(@tallies.get(other), (old @tallies).get(other))
   }
 
-  @sums.swap_remove(key) is not none
+  @tallies.swap_remove(key) is not none
 }
 
 // Forgets each key whose score at `time` is within `threshold` of zero, and returns how many there
@@ -108,13 +117,13 @@ pub fn Scores.discard_faded(edit self, time: Moment, threshold: F64) -> ignorabl
     fails NotFinite | TooEarly {
   claim fails == (not threshold.is_finite() or is_early(time, old @latest))
   claim if fails { identical(self, old self) }
-  claim identical(self, Scores { ..old self, sums: @sums })
+  claim identical(self, Scores { ..old self, tallies: @tallies })
   claim if succeeds { result == (old self).key_count() - @key_count() }
-  claim every key, _ in @sums { (old self).has(key) }
+  claim every key, _ in @tallies { (old self).has(key) }
   claim if succeeds {
-    every key, sum in old @sums {
-      if sum.value(Position(time, @half_life)).abs() > threshold {
-        identical(@sums.get(key), some(sum))
+    every key, tally in old @tallies {
+      if tally.sum.value(Position(time, @half_life)).abs() > threshold {
+        identical(@tallies.get(key), some(tally))
       } else {
         not @has(key)
       }
@@ -125,28 +134,45 @@ pub fn Scores.discard_faded(edit self, time: Moment, threshold: F64) -> ignorabl
   refuse_if_early(time, @latest)
 
   position = Position(time, @half_life)
-  before = @sums.size
-  @sums.retain((_, sum) => sum.value(position).abs() > limit)
-  if @sums.size < before { @sums.shrink_to_fit() }
-  before - @sums.size
+  before = @tallies.size
+  @tallies.retain((_, tally) => tally.sum.value(position).abs() > limit)
+  if @tallies.size < before { @tallies.shrink_to_fit() }
+  before - @tallies.size
 }
 
-// Says that nothing later than `time` has really happened. So far it does nothing about that.
+// Says that nothing later than `time` has really happened. If `latest` is later, this forgets each
+// key that has a later event, with all of that key's events, and moves `latest` back to the latest
+// event of the keys that remain. It returns how many keys it forgot, and may look at every key.
 pub fn Scores.discard_after(edit self, time: Moment) -> ignorable Size {
   // Whatever was added before, no read from `time` on is refused.
   claim every later: Moment { later < time or not is_early(later, @latest) }
 
   // A key that stays has lost nothing.
-  claim every key, sum in @sums { identical((old @sums).get(key), some(sum)) }
+  claim every key, tally in @tallies { identical((old @tallies).get(key), some(tally)) }
   claim @half_life == old @half_life
   claim result == (old self).key_count() - @key_count()
+  claim every key, tally in old @tallies { @has(key) == (tally.latest <= time) }
 
-  0
+  // By the type's claim no key's time is after `latest`, so one that equals it is the greatest.
+  claim if is_early(time, old @latest) {
+    @latest is none or any _, tally in @tallies { @latest == tally.latest }
+  } else {
+    identical(self, old self)
+  }
+
+  if (@latest else time) <= time { return 0 }
+
+  before = @tallies.size
+  @tallies.retain((_, tally) => tally.latest <= time)
+  if @tallies.size < before { @tallies.shrink_to_fit() }
+  @latest = none
+  for _, tally in @tallies { @latest = later_of(@latest, tally.latest) }
+  before - @tallies.size
 }
 
 fn Scores.as_of(self, key: K, time: Moment) -> F64 {
-  sum = @sums.get(key) else return 0.0
-  sum.value(Position(time, @half_life))
+  tally = @tallies.get(key) else return 0.0
+  tally.sum.value(Position(time, @half_life))
 }
 
 // This borrows its key, so that only the winners' keys are copied.
@@ -155,13 +181,13 @@ type Contender<K> { standing: Standing, key: read K }
 fn Scores.top_as_of(self, count: Size, time: Moment) -> List<Ranked<K>> {
   position = Position(time, @half_life)
   var contenders = List<Contender<K>>()
-  for key, sum in @sums {
-    contenders.push(Contender { standing: sum.standing(position), key })
+  for key, tally in @tallies {
+    contenders.push(Contender { standing: tally.sum.standing(position), key })
   }
 
   winners = sorted.smallest(contenders, count, (a, b) => {
     if a.standing == b.standing { a.key < b.key } else { a.standing > b.standing }
   })
 
-  winners.map(winner => Ranked { key: winner.key, score: @sums[winner.key].value(position) })
+  winners.map(winner => Ranked { key: winner.key, score: @tallies[winner.key].sum.value(position) })
 }

@@ -40,6 +40,18 @@ test "discarding keys gives their memory back, however many there were" {
   expect costs[1] == costs[0]
 }
 
+test "discarding keys with later events gives their memory back too" {
+  costs = [17, 10_000].map(peak => {
+    var scores = Scores<Int>.new(10s)
+    fill(edit scores, peak, at(0))
+    for key in 16..peak { scores.add(key, at(1)) }
+    expect scores.discard_after(at(0)) == peak - 16
+    fill(edit scores, 10_000, at(0))
+  })
+
+  expect costs[1] == costs[0]
+}
+
 test "keys that come and go cost no more as time goes on" {
   is_discarded = each(false, true)
   var scores = Scores<Int>.new(10s), costs = List<Int>()

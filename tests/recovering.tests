@@ -46,6 +46,65 @@ test "it recovers even if the culprit was removed already" {
   expect top_ten(songs, hour(12)) == [("Jig", 2.0), ("Reel", 0.5)]
 }
 
+test "a later event counts whatever its amount or its turn, and one at that very time doesn't" {
+  var waiting: List<(Text, Moment, F64)> = [
+    ("Jig", hour(10), 8.0),
+    ("Reel", hour(11), 1.0),
+    ("Jig", hour(12) + 1us, 0.0),
+    ("Jig", hour(9), 1.0),
+    ("Reel", hour(12), 1.0),
+  ]
+
+  var songs = Scores<Text>.new(1h)
+  while not waiting.is_empty() {
+    (song, time, amount) = waiting.remove(each(0..waiting.size))
+    songs.add(song, time, amount)
+  }
+
+  expect songs.discard_after(hour(12)) == 1 and songs.latest == hour(12)
+  expect not songs.has("Jig") and songs.score("Reel") == 1.5
+}
+
+test "a removed key's time stays the latest, until it's said not to have happened" {
+  var songs = jig_and_reel()
+  songs.remove("Reel")
+  for time in [hour(12), hour(11)] {
+    expect songs.discard_after(time) == 0 and songs.latest == hour(11)
+  }
+
+  expect songs.discard_after(hour(10) + 30m) == 0 and songs.latest == hour(10)
+  expect songs.score("Jig") == 8.0
+}
+
+type Forgetting = remove | discard_faded | discard_after
+
+test "a key's former times don't count against it, however it was forgotten" {
+  var songs = jig_and_reel()
+  songs.add("Waltz", ten_years_on)
+  match each(Forgetting.all) {
+    :remove => expect songs.remove("Waltz")
+    :discard_after => expect songs.discard_after(hour(12)) == 1
+    :discard_faded => {
+      expect songs.discard_faded(ten_years_on, 1.0) == 3
+      songs.add("Jig", hour(10), 8.0)
+      songs.add("Reel", hour(11), 1.0)
+    }
+  }
+
+  songs.add("Waltz", hour(12), 3.0)
+  expect songs.discard_after(hour(12)) == 0 and songs.latest == hour(12)
+  expect top_ten(songs, hour(12)) == [("Waltz", 3.0), ("Jig", 2.0), ("Reel", 0.5)]
+}
+
+test "with every key discarded there's no latest event, and the ranking starts again" {
+  var songs = jig_and_reel()
+  expect songs.discard_after(hour(9)) == 2
+  expect songs.key_count() == 0 and songs.latest is none and top_ten(songs, hour(8)).is_empty()
+  expect songs.discard_after(hour(9)) == 0
+  songs.add("Jig", hour(7))
+  expect songs.score_at("Jig", hour(8)) == 0.5
+}
+
 type Song = Int where 0 <= it < 8
 
 data Play { song: Song, event: Event }
