@@ -1,6 +1,6 @@
 // Times each accumulator on a long stream, and checks its answer against a closed form, since the
 // model in the tests is too slow for this many events. Exits with 1 if an answer is off.
-import decay { Average, Rate, Scores }
+import decay { Average, NotFinite, Ranked, Rate, Scores }
 
 const event_count = 20_000_000
 const key_count = 1_000_000
@@ -83,10 +83,28 @@ fn run_scores(order: Order) {
   if discarded != key_count { fail WrongAnswer {} }
 }
 
+// One key in a thousand gets an event that's ten years ahead. Key 1's is refused, so it stays.
+fn run_recovery() {
+  now = start + half_life
+  ten_years_on = start + 3653 * 24h
+  var scores = Scores<Int>.new(half_life)
+  for key in 0..key_count { scores.add(key, start) }
+  scores.add(1, ten_years_on, F64.nan()) catch NotFinite(_) {}
+  for key in 0..key_count by 1000 { scores.add(key, ten_years_on) }
+
+  began = Clock.monotonic()
+  discarded = scores.discard_after(now)
+  Console.print("recovering {key_count} keys: {Clock.monotonic() - began}")
+  if discarded != 1000 or scores.key_count() != 999_000 { fail WrongAnswer {} }
+  if scores.top_at(2, now) != [1, 2].map(key => Ranked { key, score: 0.5 }) { fail WrongAnswer {} }
+}
+
 fn main() {
   for order in Order.all {
     run_average(order)
     run_rate(order)
     run_scores(order)
   }
+
+  run_recovery()
 }

@@ -1,5 +1,5 @@
 // Recovering a ranking from a timestamp in the future, with `discard_after`.
-import decay { HalfLife, Scores, TooEarly }
+import decay { HalfLife, NotFinite, Scores, TooEarly }
 import random
 import ./model { Event, Nearby }
 
@@ -74,6 +74,13 @@ test "a removed key's time stays the latest, until it's said not to have happene
 
   expect songs.discard_after(hour(10) + 30m) == 0 and songs.latest == hour(10)
   expect songs.score("Jig") == 8.0
+}
+
+test "an event that was refused doesn't count against its key" {
+  var songs = jig_and_reel()
+  expect songs.add("Jig", ten_years_on, F64.nan()) fails NotFinite {}
+  songs.add("Waltz", ten_years_on)
+  expect songs.discard_after(hour(12)) == 1 and songs.score("Jig") == 4.0
 }
 
 type Forgetting = remove | discard_faded | discard_after
