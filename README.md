@@ -91,10 +91,10 @@ so does `discard_after` if `latest` is later than its time. Discarding a key fre
 while `remove` keeps the room for later keys.
 A `Str` that's passed for a `Text` key is copied for each call, even if the key is known.
 
-bench/main.stet measured 20 to 30 ns for an event, 30 to 45 ns with a million integer keys, and about
-20 ms for the top 10 of those. After 20 million events, in any of three orders, its answers were
-within 2 parts in 10^15 of the closed form. Where positive and negative amounts cancel, the error is
-relative to their sizes, and not to what's left.
+bench/main.stet measured 20 to 40 ns for an event, and 60 to 110 ns with a million integer keys. The
+top 10 of those took about 25 ms, and `discard_after` about 45 ms. After 20 million events, in any of
+three orders, its answers were within 2 parts in 10^15 of the closed form. Where positive and
+negative amounts cancel, the error is relative to their sizes, and not to what's left.
 
 ## What's proved
 
