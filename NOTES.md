@@ -1,20 +1,7 @@
 # Notes
 
 ## Open questions
-- **Is it "rounding" if huge amounts that cancel take a small one with them?** It's taken to be.
-  At one time, `F64.max_value()`, its negative and 1 give a score of 0, and so can 1, 1e40 and
-  -1e40. So a huge amount is no way to pin a key and later unpin it. Exact sums would keep the 1, at
-  the cost of hundreds of bytes for each key.
-- **Does "keys of any ordered type" include floats?** Stet orders floats, but lets none of its maps
-  take one as a key, since a NaN isn't equal to itself. So a key may be any ordered type that holds
-  no float. To keep a score for each float, use `x.ordered_bits()`, which has the same order,
-  but makes two keys of 0.0 and -0.0.
-- **Is a key's score "as of the latest event" read at that key's latest event, or the latest of
-  all?** It's the latest of all, so that two keys' scores can be compared.
-- **Do two scores tie if they differ, but so little that they read the same?** They do, so that the
-  order of `top` agrees with the scores that it shows. The price is that such a pair, like
-  0.1 + 0.2 and 0.3, may tie at one time and not at another, and so swap places with no new event.
-  Polled every second, that pair can swap over a hundred times in a half-life of an hour.
+None.
 
 ## Rules that must always hold
 1. An event counts half as much for every half-life that has passed since it happened.
@@ -42,3 +29,12 @@
 - `remove` and `discard_faded` never move `latest`, so the latest event may be a forgotten key's.
 - `discard_faded` refuses a threshold that's NaN or infinite, and a time before the latest event. A
   negative threshold discards nothing.
+- It's rounding when huge amounts that cancel take a small one with them. At one time,
+  `F64.max_value()`, its negative and 1 give a score of 0, and so can 1, 1e40 and -1e40. So a huge
+  amount is no way to pin a key and later unpin it.
+- A key holds no float. To keep a score for each float, use `x.ordered_bits()`, which has the same
+  order, but makes two keys of 0.0 and -0.0.
+- A read without a time is as of the latest event for any key, so that two keys' scores can be
+  compared.
+- Two scores that read the same tie, even if they differ a little. So a pair like 0.1 + 0.2 and 0.3
+  may tie at one time and not at another, and swap places with no new event.
