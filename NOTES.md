@@ -7,19 +7,32 @@ None.
 1. An event counts half as much for every half-life that has passed since it happened.
 2. The same events give the same answers, up to rounding, whatever order they arrive in.
 3. Looking at a value never changes it, or any later answer.
-4. Running for a long time, falling silent for a long time or being given huge values never spoils
-   an accumulator, and an average never lies outside the values that it was given.
+4. Running for a long time, falling silent for a long time, being given huge values or any amount of
+   pooling never spoils an accumulator, and an average never lies outside the values that it was
+   given.
 5. An event that's refused changes nothing, and no good event is refused.
 6. One key's events never count toward another's score, and a key is only dropped when I ask.
 7. An accumulator never grows or slows down, however many events it has seen.
 8. A ranking puts the best first and leaves out no better key. Of two scores that read the same, the
    lesser key's is first, unless they're too small or too large for a float.
 9. After `discard_after(time)`, no read at that time or later is refused, until a later event is
-   added.
+   added, or a ranking with a later `latest` is taken in.
 10. `discard_after` drops only keys with an event after that time. At that time or later, each key
     that stays reads exactly as if the dropped keys had never been added.
 11. What `discard_after` drops, and what `latest` becomes, don't depend on the order in which the
     events arrived.
+12. A restored accumulator can't be told from the one that was saved. Every answer is the same to
+    the last digit, at once and after the same further calls.
+13. However events are split among accumulators, and in whatever order and grouping those are
+    pooled, the answers are those of one accumulator given them all, up to rounding.
+14. Pooling is refused only if the half-lives differ, and then changes nothing. Neither pooling nor
+    saving changes the accumulator that's read.
+15. What's saved today restores in every later version of the package.
+16. A save that's cut short, has anything after its end or has one byte changed is refused. So is
+    one of another kind or of an unknown version, or with keys that don't fit the key type.
+17. No bytes make restoring panic, or take memory out of proportion to their length. If they're
+    accepted, no read is NaN, no weight is negative, and every call works.
+18. A save takes at most 256 bytes, plus 64 for each key and that key's own bytes.
 
 ## Other rules
 - A rate or a score that's too large for a float reads as infinity, and is right again once it has
@@ -38,3 +51,5 @@ None.
   compared.
 - Two scores that read the same tie, even if they differ a little. So a pair like 0.1 + 0.2 and 0.3
   may tie at one time and not at another, and swap places with no new event.
+- A save doesn't name its key type. It restores as any type that all of its keys fit, so `Int` keys
+  from 0 to 255 restore as `u8`, and a ranking with no keys restores with any key type.
