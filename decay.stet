@@ -32,6 +32,15 @@ TooEarly is Shown {
   }
 }
 
+// An accumulator can't take in one with another half-life, whose events have faded differently.
+pub data HalfLivesDiffer { ours: HalfLife, theirs: HalfLife }
+
+HalfLivesDiffer is Shown {
+  fn text(self) -> Text {
+    "can't take in a half-life of {@theirs}, since this one is {@ours}"
+  }
+}
+
 fn finite(number: F64) -> Finite { Finite.of(number) else fail NotFinite {} }
 
 fn later_of(latest: Moment?, time: Moment) -> Moment { max(latest else time, time) }
@@ -40,10 +49,18 @@ fn refuse_if_early(time: Moment, latest_event: Moment?) {
   if latest_event is some(latest) and time < latest { fail TooEarly { time, latest } }
 }
 
+fn refuse_if_different(ours: HalfLife, theirs: HalfLife) {
+  if ours != theirs { fail HalfLivesDiffer { ours, theirs } }
+}
+
 // The claims use these, which share nothing with the code that they judge.
 
 spec fn is_early(time: Moment, latest: Moment?) -> Bool { latest is some(last) and time < last }
 
 spec fn is_latest(after: Moment?, before: Moment?, time: Moment) -> Bool {
   if before is some(last) and last >= time { after == last } else { after == time }
+}
+
+spec fn is_later_of_both(after: Moment?, before: Moment?, other: Moment?) -> Bool {
+  if other is some(time) { is_latest(after, before, time) } else { after == before }
 }

@@ -15,10 +15,13 @@ pub type Finite = F64 where it.is_finite()
 // A count of half-lives since 1970. A Moment is at most 2^59 of the shortest half-lives from then.
 type Period = Int where -(1 << 59) <= it <= 1 << 59
 
-// A Period, shifted by as much as a float's exponent can be.
-type Reference = Int where no_reference <= it <= (1 << 59) + 1100
+// A Period, shifted by as much as a float's exponent can be, and then forward by pooling.
+type Reference = Int where no_reference <= it <= last_reference
 
 const no_reference = -(1 << 59) - 1100
+
+// Pooling at most doubles a sum, so it would take over 2^60 poolings to get here.
+const last_reference = 1 << 61
 
 // A time, as the period that it's in, and the weight that an event at that time has in comparison
 // with one at the period's start.
@@ -39,7 +42,8 @@ pub fn Position.new(time: Moment, half_life: HalfLife) -> Position {
 // drops from `high`, so that the error doesn't build up over billions of events.
 //
 // The reference is far enough ahead that every term has faded to at most 2 by then. So it's later
-// for a larger term, and neither time nor huge amounts can make the sum overflow.
+// for a larger term, and neither time nor huge amounts can make the sum overflow. Pooling moves it
+// further when the sum itself gets large.
 pub type Sum { reference: Reference = no_reference, high: F64 = 0.0, low: F64 = 0.0 }
   // These hold after any number of terms, since a float this large absorbs all that's added to it.
   claim @high.abs() <= 1e18 and @low.abs() <= 1e24
@@ -103,6 +107,41 @@ pub fn Sum.plus(self, at: Position, amount: Finite) -> Sum {
   sum
 }
 
+// Adds all of another sum's terms.
+pub fn Sum.take_in(edit self, other: Sum) {
+  claim if other == Sum() { identical(self, old self) }
+  claim if old self == Sum() and other != Sum() { identical(self, other) }
+
+  // Regrouping the parts for an empty sum could change the last digit of a later answer.
+  if other == Sum() { return }
+  if self == Sum() {
+    self = other
+    return
+  }
+
+  reference = max(@reference, other.reference)
+  (high, low) = pool_pairs(
+    halved(@high, reference - @reference),
+    halved(@low, reference - @reference),
+    halved(other.high, reference - other.reference),
+    halved(other.low, reference - other.reference),
+  )
+
+  // One term is too small to change a large float, but another sum can double it again and again.
+  // So a large sum moves its reference on. At the last reference it's infinite at any time anyway.
+  periods = if high.abs() > 1e15 { 32 } else { 0 }
+  @high = halved(high, periods)
+  @low = halved(low, periods)
+  @reference = min(reference + periods, last_reference)
+}
+
+// Returns the two sums pooled. Like `plus`, it's for claims.
+pub fn Sum.pooled(self, other: Sum) -> Sum {
+  var sum = self
+  sum.take_in(other)
+  sum
+}
+
 // Returns the sum as of a time. It's infinite if it's too large for a float at that time.
 pub fn Sum.value(self, at: Position) -> F64 {
   claim identical(result, @value_times(1.0, at))
@@ -150,7 +189,7 @@ pub fn Sum.standing(self, at: Position) -> Standing {
   Standing { sign, signed_exponent: sign * (@reference - at.period + exponent), fraction }
 }
 
-// Returns `number * 2^exponent`, rounded once, for an exponent up to 2046 and a number under 2^969.
+// Returns `number * 2^exponent`, rounded once, for a number under 2^969.
 // It stands in for one call of `ldexp`, which proofs can only follow within a float's exponents.
 fn scaled(number: F64, exponent: Int) -> F64 {
   claim if not number.is_nan() { not result.is_nan() }
@@ -158,6 +197,11 @@ fn scaled(number: F64, exponent: Int) -> F64 {
     result == number * two_to_the(exponent)
   } by {
     power_has_bits(exponent)
+  }
+
+  // Only pooling gets this far, and then only what's left of a sum that has canceled is finite.
+  if exponent > 2046 {
+    return number.ldexp(1023).ldexp(1023).ldexp(min(exponent - 2046, 1023))
   }
 
   last = exponent.clamp(-1022, 1023)
@@ -193,6 +237,15 @@ fn add_pairs(high: F64, low: F64, term: F64, term_error: F64) -> (F64, F64) {
   }
 
   (total, low + (error + term_error))
+}
+
+// Like `add_pairs`, but any of the parts may be large. Each pair is first regrouped so that its low
+// part is tiny beside its high one. Otherwise parts that cancel could double without limit.
+fn pool_pairs(high: F64, low: F64, other_high: F64, other_low: F64) -> (F64, F64) {
+  (ours, our_error) = two_sum(high, low)
+  (theirs, their_error) = two_sum(other_high, other_low)
+  (total, error) = two_sum(ours, theirs)
+  (total, error + (our_error + their_error))
 }
 
 // Returns the rounded sum and exactly what the rounding lost (Knuth's TwoSum).

@@ -55,7 +55,7 @@ test "the shortest half-life works at both ends of time" {
 
 test "scaling in two steps gives ldexp's answer" (number: F64) {
   if not number.abs() < 1.0.ldexp(969) { return }
-  for exponent in -2200..=2046 by 11 { expect scaled(number, exponent) == number.ldexp(exponent) }
+  for exponent in -2200..=3200 by 11 { expect scaled(number, exponent) == number.ldexp(exponent) }
   expect scaled(number, -(1 << 60)) == 0.0
 }
 
@@ -63,4 +63,53 @@ test "a number that's scaled to below the normal floats is rounded once" {
   for number in [0.5, 1.5, 2.5, 0.1, 1.0.nextafter(2.0), 1.5.nextafter(1.0)] {
     for exponent in -1080..=-1020 { expect scaled(number, exponent) == number.ldexp(exponent) }
   }
+}
+
+fn sum_of(amount: Finite, doublings: Size) -> Sum {
+  var sum = Sum().plus(position(0), amount)
+  for _ in 0..doublings { sum = sum.pooled(sum) }
+  sum
+}
+
+test "a sum that takes in itself doubles exactly, however often" {
+  doublings = each(1, 50, 51, 52, 83, 1100, 5000)
+  expect sum_of(-0.1, doublings).value(position(10 * doublings)) == -0.1
+}
+
+test "pooling goes past the last period of the shortest half-life" {
+  last = Position(Moment.epoch() + (1 << 59) * 1us, 1us)
+  var sum = Sum().plus(last, 3.0), weight = Sum().plus(last, 1e-300)
+  for _ in 0..3000 {
+    sum = sum.pooled(sum)
+    weight = weight.pooled(weight)
+  }
+
+  expect sum.value(last) == F64.infinity() and sum.divided_by(weight) == 3.0 / 1e-300
+}
+
+test "a sum at the last reference stays infinite" {
+  var sum = Sum { reference: last_reference, high: 1e18, low: 1e24 }
+  for _ in 0..100 {
+    sum = sum.pooled(sum)
+    expect sum.value(position(0)) == F64.infinity()
+  }
+}
+
+test "what's left when huge pooled sums cancel still halves with each half-life" {
+  huge = Sum { reference: 3000, high: 1.0, low: 1.0.ldexp(-1040) }
+  rest = huge.pooled(Sum { reference: 3000, high: -1.0 })
+  expect rest.value(position(0)) == F64.infinity()
+  expect rest.value(position(9360)) == F64.infinity()
+  expect rest.value(position(9400)) == 1.0.ldexp(1020)
+  expect rest.value(position(19_600)) == 1.0
+}
+
+test "pooled terms that are each too small to change a float still add up" {
+  var sum = sum_of(1e17, 0)
+  for _ in 0..1600 { sum.take_in(sum_of(1.0, 0)) }
+  expect sum.value(position(0)) == 1e17 + 1600.0
+}
+
+test "it makes no difference which of two sums takes in the other" (one: Sum, other: Sum) {
+  expect one.pooled(other) == other.pooled(one)
 }

@@ -35,6 +35,22 @@ pub fn Rate.add(edit self, time: Moment, amount: F64 = 1.0) fails NotFinite {
   @latest = later_of(@latest, time)
 }
 
+// Counts all of another rate's events too, even if they have been taken in before.
+pub fn Rate.take_in(edit self, other: Rate) fails HalfLivesDiffer {
+  claim fails == (old @half_life != other.half_life)
+  claim if fails or other.latest is none { identical(self, old self) }
+  claim if succeeds and old @latest is none { self == other }
+  claim if succeeds { is_later_of_both(@latest, old @latest, other.latest) }
+  claim if succeeds { identical(@amounts, (old @amounts).pooled(other.amounts)) }
+  claim @half_life == old @half_life
+  claim never allocates
+
+  refuse_if_different(@half_life, other.half_life)
+  latest = other.latest else return
+  @amounts.take_in(other.amounts)
+  @latest = later_of(@latest, latest)
+}
+
 // Returns the rate just after the latest event, or 0 if there have been none. Only `per_second_at`
 // shows that events have stopped.
 pub fn Rate.per_second(self) -> F64 {
