@@ -50,6 +50,33 @@ pub fn Average.add(edit self, time: Moment, value: F64) fails NotFinite {
   @latest = later_of(@latest, time)
 }
 
+// Counts all of another average's values too, even if they have been taken in before.
+pub fn Average.take_in(edit self, other: Average) fails HalfLivesDiffer {
+  claim fails == (old @half_life != other.half_life)
+  claim if fails or other.latest is none { identical(self, old self) }
+  claim if succeeds and old @latest is none { self == other }
+  claim if succeeds { is_later_of_both(@latest, old @latest, other.latest) }
+  claim if succeeds {
+    @lowest == min(old @lowest, other.lowest) and @highest == max(old @highest, other.highest)
+  }
+
+  claim if succeeds {
+    identical(@weighted_values, (old @weighted_values).pooled(other.weighted_values))
+      and identical(@weights, (old @weights).pooled(other.weights))
+  }
+
+  claim @half_life == old @half_life
+  claim never allocates
+
+  refuse_if_different(@half_life, other.half_life)
+  latest = other.latest else return
+  @weighted_values.take_in(other.weighted_values)
+  @weights.take_in(other.weights)
+  @lowest = min(@lowest, other.lowest)
+  @highest = max(@highest, other.highest)
+  @latest = later_of(@latest, latest)
+}
+
 // Returns the average, or none if nothing has been added.
 pub fn Average.value(self) -> F64? {
   claim (result is none) == (@latest is none)

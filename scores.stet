@@ -53,6 +53,39 @@ pub fn Scores.add(edit self, key: K, time: Moment, amount: F64 = 1.0) fails NotF
   @latest = later_of(@latest, time)
 }
 
+// Counts all of another ranking's events too, even if they have been taken in before. This looks at
+// each of the other's keys, and at no others.
+pub fn Scores.take_in(edit self, other: Scores<K>) fails HalfLivesDiffer {
+  claim fails == (old @half_life != other.half_life)
+  claim if fails or other.latest is none { identical(self, old self) }
+  claim if succeeds { is_later_of_both(@latest, old @latest, other.latest) }
+  claim if succeeds {
+    every key, theirs in other.tallies {
+      @has(key) and is_pooled(@tallies[key], (old @tallies).get(key), theirs)
+    }
+  }
+
+  claim every key: K {
+    other.has(key) or identical(@tallies.get(key), (old @tallies).get(key))
+  }
+
+  claim @half_life == old @half_life
+
+  refuse_if_different(@half_life, other.half_life)
+  latest = other.latest else return
+  @latest = later_of(@latest, latest)
+  for key, theirs in other.tallies {
+    edit tally = @tallies.get_or_insert(key, Tally { sum: Sum(), latest: theirs.latest })
+    tally.sum.take_in(theirs.sum)
+    tally.latest = max(tally.latest, theirs.latest)
+  }
+}
+
+spec fn is_pooled(after: Tally, before: Tally?, theirs: Tally) -> Bool {
+  identical(after.sum, (before?.sum else Sum()).pooled(theirs.sum))
+    and is_latest(after.latest, before?.latest, theirs.latest)
+}
+
 // Returns a key's score as of the latest event for any key. An unknown key's is 0.
 pub fn Scores.score(self, key: K) -> F64 {
   claim not result.is_nan()

@@ -1,9 +1,32 @@
 // One accumulator taking in another.
-import decay { HalfLivesDiffer, Rate, TooEarly }
+import decay { Average, HalfLivesDiffer, Rate, Scores, TooEarly }
 
 const midnight = Moment.from_seconds(1_799_971_200)
 
 fn hour(hours: Int) -> Moment { midnight + 1h * hours }
+
+fn jig_and_reel() -> Scores<Text> {
+  var songs = Scores<Text>.new(1h)
+  songs.add("Jig", hour(10), 8.0)
+  songs.add("Reel", hour(11), 1.0)
+  songs
+}
+
+fn top_ten(songs: Scores<Text>) -> List<(Text, F64)> {
+  songs.top(10).map(row => (row.key, row.score))
+}
+
+test "pooled averages count each value by its weight, whichever takes in the other" {
+  var first = Average(1h), second = Average(1h)
+  first.add(hour(10), 100.0)
+  for _ in 0..2 { second.add(hour(11), 10.0) }
+  if each(false, true) { swap(edit first, edit second) }
+
+  before = (second.value(), second.weight())
+  first.take_in(second)
+  expect first.value() == 28.0 and first.weight() == 2.5 and first.latest == hour(11)
+  expect (second.value(), second.weight()) == before
+}
 
 test "a rate counts another's events each time that it takes them in" {
   var rate = Rate(1h), other = Rate(1h)
@@ -27,4 +50,69 @@ test "a rate counts another's events each time that it takes them in" {
 test "the failure names both half-lives" {
   expect "{HalfLivesDiffer { ours: 10s, theirs: 1500ms }}"
     == "can't take in a half-life of 1.5s, since this one is 10s"
+}
+
+test "a pooled ranking has the keys of both, each with its later time" {
+  var songs = jig_and_reel(), other = Scores<Text>.new(1h)
+  other.add("Jig", hour(11), 2.0)
+  other.add("Waltz", hour(12), 3.0)
+  if each(false, true) { swap(edit songs, edit other) }
+
+  songs.take_in(other)
+  expect top_ten(songs) == [("Jig", 3.0), ("Waltz", 3.0), ("Reel", 0.5)]
+  expect songs.discard_after(hour(11) + 30m) == 1 and songs.latest == hour(11)
+  expect top_ten(songs) == [("Jig", 6.0), ("Reel", 1.0)]
+  expect songs.discard_after(hour(10) + 30m) == 2
+}
+
+test "a forgotten key's time is taken in, and its events aren't" {
+  var songs = jig_and_reel(), other = Scores<Text>.new(1h)
+  other.add("Jig", hour(100))
+  other.remove("Jig")
+  if each(false, true) { swap(edit songs, edit other) }
+
+  songs.take_in(other)
+  expect songs.top_at(10, hour(12)) fails TooEarly { time: hour(12), latest: hour(100) }
+  expect songs.discard_after(hour(12)) == 0
+  expect top_ten(songs) == [("Jig", 4.0), ("Reel", 1.0)]
+}
+
+test "another half-life is refused and changes nothing, even if either side is empty" {
+  var average = Average(1h), rate = Rate(1h), songs = Scores<Text>.new(1h)
+  if each(false, true) {
+    average.add(hour(10), 4.0)
+    rate.add(hour(10))
+    songs.add("Jig", hour(10))
+  }
+
+  theirs = each(1h - 1us, 1h + 1us)
+  var other_average = Average(theirs), other_rate = Rate(theirs)
+  var other_songs = Scores<Text>.new(theirs)
+  if each(false, true) {
+    other_average.add(hour(11), 9.0)
+    other_rate.add(hour(11))
+    other_songs.add("Reel", hour(11))
+  }
+
+  before = (average.value(), average.latest, rate.per_second(), rate.latest, top_ten(songs))
+  expect average.take_in(other_average) fails HalfLivesDiffer { ours: 1h, theirs }
+  expect rate.take_in(other_rate) fails HalfLivesDiffer { ours: 1h, theirs }
+  expect songs.take_in(other_songs) fails HalfLivesDiffer { ours: 1h, theirs }
+  expect (average.value(), average.latest, rate.per_second(), rate.latest, top_ten(songs)) == before
+}
+
+test "an accumulator can take in itself" {
+  var songs = jig_and_reel()
+  songs.take_in(songs)
+  expect top_ten(songs) == [("Jig", 8.0), ("Reel", 2.0)]
+}
+
+test "pooled scores tie with a single event of their total" (second: u16) {
+  time = midnight + 1s * Int(second)
+  var songs = Scores<Text>.new(1h), other = Scores<Text>.new(1h)
+  songs.add("Jig", time, 2.0)
+  other.add("Jig", time, 5.0)
+  songs.take_in(other)
+  for song in ["Air", "Reel"] { songs.add(song, time, 7.0) }
+  expect songs.top(3).map(row => row.key) == ["Air", "Jig", "Reel"]
 }
