@@ -1,0 +1,114 @@
+// Rule 13, and rule 4 for pooling: events that are split among workers, and pooled in any way.
+import decay { HalfLife }
+import random
+import ./model { Event, Nearby, at }
+import ./worker { Call, Song, Worker }
+
+// Gives each event to any of six workers, and then pools any two until there's only one.
+fn split_and_pool(plays: [(Song, Event)], half_life: HalfLife, seed: Int) -> Worker {
+  var rng = random.new(seed), workers = List.filled(6, Worker(half_life))
+  for (song, event) in plays { workers[rng.below(6)].add(song, event) }
+  while workers.size > 1 {
+    other = workers.remove(rng.below(workers.size))
+    workers[rng.below(workers.size)].take_in(other)
+  }
+
+  workers[0]
+}
+
+fn expect_as_in_model(plays: [(Song, Event)], half_life: HalfLife, seed: Int) {
+  events = plays.map(play => play.1)
+  latest = model.latest(events) else return
+  Worker { average, rate, scores } = split_and_pool(plays, half_life, seed)
+  expect average.latest == latest and rate.latest == latest and scores.latest == latest
+
+  total = model.total(events, half_life, latest)
+  weight = model.weight(events, half_life, latest)
+  tolerance = model.tolerance(events, half_life, latest)
+  per_second = 2.0.ln() / half_life.float_seconds()
+  expect average.value() is some(value) and value.is_near(total / weight, tolerance / weight)
+  expect average.weight().is_near(weight, 1e-13 * weight)
+  expect rate.per_second().is_near(total * per_second, tolerance * per_second)
+
+  for song in 0..4 {
+    own = plays.filter(play => play.0 == song).map(play => play.1)
+    expected = model.total(own, half_life, latest)
+    expect scores.has(song) == not own.is_empty()
+    expect scores.score(song).is_near(expected, model.tolerance(own, half_life, latest))
+
+    // A key's own time shows in whether `discard_after` drops it.
+    own_latest = model.latest(own) else continue
+    var recovered = copy scores
+    recovered.discard_after(own_latest)
+    expect recovered.has(song)
+    recovered.discard_after(own_latest - 1us)
+    expect recovered.has(song) == (own_latest - 1us == own_latest)
+  }
+}
+
+test "however events are split and pooled, the answers are the model's" (
+  drawn: List<(Song, Nearby)>,
+  origin: Moment,
+  half_life: HalfLife,
+  seed: Int,
+) {
+  plays = drawn.map(((song, nearby)) => (song, nearby.event(origin, half_life)))
+  expect_as_in_model(plays, half_life, seed)
+}
+
+// As in extremes.tests, these ranges keep the model's own floats from overflowing.
+type AgeMs = Int where 0 <= it <= 60_000_000
+type Exponent = Int where -990 <= it <= 990
+
+test "so are those for values of very different sizes and ages" (
+  drawn: List<(Song, AgeMs, i16, Exponent)>,
+  seed: Int,
+) {
+  plays = drawn.map(((song, age_ms, digits, exponent)) => {
+    (song, Event { time: at(0) - 1ms * age_ms, value: F64(digits).ldexp(exponent) })
+  })
+
+  expect_as_in_model(plays, 1m, seed)
+}
+
+test "a new, empty accumulator changes no answer on either side, then or later" (
+  before: List<Call>,
+  after: List<Call>,
+  half_life: HalfLife,
+) {
+  var plain = Worker(half_life)
+  plain.make(before)
+  var receiver = copy plain, fresh = Worker(half_life)
+  receiver.take_in(Worker(half_life))
+  fresh.take_in(plain)
+  expect receiver.answers() == plain.answers() and fresh.answers() == plain.answers()
+
+  plain.make(after)
+  receiver.make(after)
+  fresh.make(after)
+  expect receiver.answers() == plain.answers() and fresh.answers() == plain.answers()
+}
+
+test "2,000 doublings are undone by 2,000 half-lives" {
+  noon = at(12 * 3600)
+  var worker = Worker(1h)
+  worker.scores.add(0, noon)
+  for value in [10.0, 20.0] { worker.average.add(noon, value) }
+  for _ in 0..2000 { worker.take_in(worker) }
+
+  later = noon + 2000 * 1h
+  expect worker.scores.score_at(0, noon) == F64.infinity()
+    and worker.scores.score_at(0, later) == 1.0
+  expect worker.average.value() == 15.0 and worker.average.weight_at(later) == 2.0
+
+  worker.add(0, Event { time: later, value: 30.0 })
+  expect worker.scores.score(0) == 31.0 and worker.average.value() == 20.0
+}
+
+test "scores that pooling has made too large for a float keep their order" {
+  var worker = Worker(1h)
+  for song in 0..4 { worker.scores.add(song, at(0), F64(song) - 1.0) }
+  for _ in 0..5000 { worker.take_in(worker) }
+  expect worker.scores.top(4).map(row => (row.key, row.score))
+    == [(3, F64.infinity()), (2, F64.infinity()), (1, 0.0), (0, -F64.infinity())]
+}
