@@ -8,7 +8,9 @@ pub module
 
 part average, rate, scores
 
+import bytes { Anywhere, Bytes }
 import sorted
+import ./envelope
 import ./fading { Finite, Position, Standing, Sum }
 
 // Any positive Duration. For one that comes from a setting, `HalfLife.of(duration)` tests it.
@@ -41,6 +43,10 @@ HalfLivesDiffer is Shown {
   }
 }
 
+// Some bytes couldn't be restored. Its cases are `damaged`, `unknown_version(number)`, `wrong_kind`
+// and `wrong_contents`.
+pub type BadSave = envelope.BadSave
+
 fn finite(number: F64) -> Finite { Finite.of(number) else fail NotFinite {} }
 
 fn later_of(latest: Moment?, time: Moment) -> Moment { max(latest else time, time) }
@@ -51,6 +57,12 @@ fn refuse_if_early(time: Moment, latest_event: Moment?) {
 
 fn refuse_if_different(ours: HalfLife, theirs: HalfLife) {
   if ours != theirs { fail HalfLivesDiffer { ours, theirs } }
+}
+
+// A body is in Stet's binary format, whose reader tests each type's `where` and claims. So even a
+// forged one only gives a value that every call is proved for. saved/ records the types' layouts.
+fn read_save<T: Bytes<Anywhere>>(kind: envelope.Kind, saved: [u8]) -> T {
+  bytes.try_decode<T>(envelope.unwrap(kind, saved)) else fail BadSave.wrong_contents
 }
 
 // The claims use these, which share nothing with the code that they judge.

@@ -9,6 +9,8 @@
 
 part laws, proofs/fading, proofs/order
 
+import bytes { Bytes }
+
 pub type HalfLife = Duration where it > 0s
 pub type Finite = F64 where it.is_finite()
 
@@ -47,6 +49,8 @@ pub fn Position.new(time: Moment, half_life: HalfLife) -> Position {
 pub type Sum { reference: Reference = no_reference, high: F64 = 0.0, low: F64 = 0.0 }
   // These hold after any number of terms, since a float this large absorbs all that's added to it.
   claim @high.abs() <= 1e18 and @low.abs() <= 1e24
+
+pub Sum is Bytes
 
 pub fn Sum.new() -> Sum {
   claim result.high == 0.0 and result.low == 0.0

@@ -13,6 +13,8 @@ pub type Rate {
 }
   claim if @latest is none { identical(@amounts, Sum()) }
 
+Rate is Bytes
+
 pub fn Rate.new(half_life: HalfLife) -> Rate {
   claim result.latest is none and result.half_life == half_life
 
@@ -73,6 +75,11 @@ pub fn Rate.per_second_at(self, time: Moment) -> F64 fails TooEarly {
   refuse_if_early(time, @latest)
   @as_of(time)
 }
+
+// Returns bytes from which `Rate.restore` makes this very rate again.
+pub fn Rate.save(self) -> List<u8> { envelope.wrap(:rate, bytes.encode(self)) }
+
+pub fn Rate.restore(saved: [u8]) -> Rate fails BadSave { read_save<Rate>(:rate, saved) }
 
 // The area under one event's fading weight is half_life / ln 2. So that's the sum at which a stream
 // of one event a second settles.

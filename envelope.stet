@@ -1,0 +1,76 @@
+// What's around every save, so that a damaged or foreign one is refused before its body is read.
+//
+//     "dcay"      4 bytes
+//     version     1 byte
+//     kind        1 byte
+//     body size   8 bytes, least significant first
+//     body
+//     CRC-32      4 bytes, least significant first, of all that comes before it
+//
+// A later version has to keep this layout, so that earlier ones can tell its saves from damage.
+
+import crc
+
+// Saves of every version so far have to restore.
+const version = 1
+
+const mark = "dcay"
+const header_size = 14
+const checksum_size = 4
+
+pub table Kind | code: u8 {
+  average      | 1
+  rate         | 2
+  scores       | 3
+}
+
+// Why some bytes couldn't be restored.
+pub type BadSave =
+  | damaged  // They were cut short, added to or changed, or were never a save.
+  | unknown_version(Int)
+  | wrong_kind
+  | wrong_contents  // The keys don't fit the key type, or the save was forged.
+
+BadSave is Shown {
+  fn text(self) -> Text {
+    match self {
+      :damaged => "the bytes aren't a whole, undamaged save"
+      :unknown_version(number) => "the save's format is version {number}, which isn't known"
+      :wrong_kind => "the save is of another kind of accumulator"
+      :wrong_contents => "the save has keys of another type, or values that can't be right"
+    }
+  }
+}
+
+pub fn wrap(kind: Kind, body: [u8]) -> List<u8> {
+  claim result.size == body.size + 18
+
+  var saved = List<u8>()
+  saved.reserve(header_size + body.size + checksum_size)
+  saved.extend(mark)
+  saved.push(version)
+  saved.push(kind.code)
+  saved.put_le64(u64(body.size))
+  saved.extend(body)
+  saved.put_le32(crc.crc32(0, saved))
+  saved
+}
+
+// Returns the body that was wrapped.
+pub fn unwrap(kind: Kind, saved: [u8]) -> [u8] fails BadSave {
+  claim never panics
+
+  if not is_intact(saved) { fail :damaged }
+  if saved[4] != version { fail :unknown_version(saved[4]) }
+  if saved[5] != kind.code { fail :wrong_kind }
+  saved[header_size..saved.size - checksum_size]
+}
+
+// The size catches every cut or addition, and the checksum every change to one byte.
+fn is_intact(saved: [u8]) -> Bool {
+  end = saved.size - checksum_size
+  end >= header_size
+    and saved.starts_with(mark)
+    and saved.le64(6) == u64(end - header_size)
+    and saved.le32(end) == crc.crc32(0, saved[..end])
+}
