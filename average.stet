@@ -18,6 +18,8 @@ pub type Average {
     @lowest.is_finite() and @highest.is_finite() and @lowest <= @highest
   }
 
+Average is Bytes
+
 pub fn Average.new(half_life: HalfLife) -> Average {
   claim result.latest is none and result.half_life == half_life
 
@@ -118,4 +120,13 @@ pub fn Average.weight_at(self, time: Moment) -> F64 fails TooEarly {
 
   refuse_if_early(time, @latest)
   @weights.value(Position(time, @half_life))
+}
+
+// Returns bytes from which `Average.restore` makes this very average again.
+pub fn Average.save(self) -> List<u8> { envelope.wrap(:average, bytes.encode(self)) }
+
+pub fn Average.restore(saved: [u8]) -> Average fails BadSave {
+  average = read_save<Average>(:average, saved)
+  if average.weights.is_negative() { fail BadSave.wrong_contents }
+  average
 }

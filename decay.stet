@@ -60,7 +60,7 @@ fn refuse_if_different(ours: HalfLife, theirs: HalfLife) {
 }
 
 // A body is in Stet's binary format, whose reader tests each type's `where` and claims. So even a
-// forged one only gives a value that every call is proved for. saved/ records the types' layouts.
+// forged one only gives a value that the other calls are written for.
 fn read_save<T: Bytes<Anywhere>>(kind: envelope.Kind, saved: [u8]) -> T {
   bytes.try_decode<T>(envelope.unwrap(kind, saved)) else fail BadSave.wrong_contents
 }

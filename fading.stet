@@ -164,6 +164,8 @@ pub fn Sum.value_times(self, factor: F64, at: Position) -> F64 {
   scaled((@high + @low) / at.weight * factor, @reference - at.period)
 }
 
+pub fn Sum.is_negative(self) -> Bool { @high + @low < 0.0 }
+
 // Two sums fade alike, so their ratio is the same at any time, even once both would read as zero.
 pub fn Sum.divided_by(self, divisor: Sum) -> F64 {
   claim not result.is_nan()

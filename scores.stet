@@ -12,8 +12,12 @@ pub type Scores<K: Key + Ordered + Copy + Owned> {
     every _, tally in @tallies { tally.latest <= last }
   }
 
+Scores<K: Key + Ordered + Copy + Owned + Bytes<For>> is Bytes
+
 // What's kept of one key's events: their sum, and the time of the latest, whatever its amount.
 type Tally { sum: Sum, latest: Moment }
+
+Tally is Bytes
 
 pub data Ranked<K> { key: K, score: F64 }
 
@@ -201,6 +205,17 @@ pub fn Scores.discard_after(edit self, time: Moment) -> ignorable Size {
   @latest = none
   for _, tally in @tallies { @latest = later_of(@latest, tally.latest) }
   before - @tallies.size
+}
+
+// Returns bytes from which `Scores<K>.restore` makes this very ranking again. Whole numbers, text
+// and tuples of them can be saved as keys, and so can your own type if it says `is Bytes`.
+pub fn Scores.save<K: Key + Ordered + Copy + Owned + Bytes<Anywhere>>(self) -> List<u8> {
+  envelope.wrap(:scores, bytes.encode(self))
+}
+
+pub fn Scores.restore<K: Key + Ordered + Copy + Owned + Bytes<Anywhere>>(saved: [u8]) -> Scores<K>
+    fails BadSave {
+  read_save<Scores<K>>(:scores, saved)
 }
 
 fn Scores.as_of(self, key: K, time: Moment) -> F64 {

@@ -23,6 +23,14 @@ pub fn Worker.take_in(edit self, other: Worker) {
   @scores.take_in(other.scores)
 }
 
+pub fn Worker.restarted(self) -> Worker {
+  Worker {
+    average: Average.restore(@average.save()),
+    rate: Rate.restore(@rate.save()),
+    scores: Scores<Int>.restore(@scores.save()),
+  }
+}
+
 pub type Call =
   | add(Song, Event)
   | add_near(Song, model.Nearby)
