@@ -9,9 +9,7 @@ pub type Average {
   lowest: F64 = F64.infinity(),
   highest: F64 = -F64.infinity(),
 }
-  claim if @latest is none {
-    identical(@weighted_values, Sum()) and identical(@weights, Sum())
-  }
+  claim if @latest is none { @weighted_values.is_new() and @weights.is_new() }
   claim if @latest is none {
     @lowest == F64.infinity() and @highest == -F64.infinity()
   } else {
@@ -56,7 +54,7 @@ pub fn Average.add(edit self, time: Moment, value: F64) fails NotFinite {
 pub fn Average.take_in(edit self, other: Average) fails HalfLivesDiffer {
   claim fails == (old @half_life != other.half_life)
   claim if fails or other.latest is none { identical(self, old self) }
-  claim if succeeds and old @latest is none { self == other }
+  claim if succeeds and old @latest is none { identical(self, other) }
   claim if succeeds { is_later_of_both(@latest, old @latest, other.latest) }
   claim if succeeds {
     @lowest == min(old @lowest, other.lowest) and @highest == max(old @highest, other.highest)

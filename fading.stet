@@ -58,6 +58,13 @@ pub fn Sum.new() -> Sum {
   Sum {}
 }
 
+// A type that's restored says this in its claims, since a reader can't test `identical`.
+pub fn Sum.is_new(self) -> Bool {
+  claim result == identical(self, Sum())
+
+  @reference == no_reference and @high.bits() == 0 and @low.bits() == 0
+}
+
 pub fn Sum.add(edit self, at: Position, amount: Finite) {
   // The reference only moves forward, and where it ends up doesn't depend on the terms' order.
   claim @reference
@@ -113,12 +120,12 @@ pub fn Sum.plus(self, at: Position, amount: Finite) -> Sum {
 
 // Adds all of another sum's terms.
 pub fn Sum.take_in(edit self, other: Sum) {
-  claim if other == Sum() { identical(self, old self) }
-  claim if old self == Sum() and other != Sum() { identical(self, other) }
+  claim if other.is_new() { identical(self, old self) }
+  claim if (old self).is_new() { identical(self, other) }
 
   // Regrouping the parts for an empty sum could change the last digit of a later answer.
-  if other == Sum() { return }
-  if self == Sum() {
+  if other.is_new() { return }
+  if @is_new() {
     self = other
     return
   }

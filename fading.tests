@@ -113,3 +113,26 @@ test "pooled terms that are each too small to change a float still add up" {
 test "it makes no difference which of two sums takes in the other" (one: Sum, other: Sum) {
   expect one.pooled(other) == other.pooled(one)
 }
+
+// Restoring refuses a negative weight, so a weight that became negative couldn't be restored. The
+// parts of a forged one can be large and all but cancel, where rounding has the most effect.
+test "no term or pooling makes a sum negative, if none of them is" (
+  drawn: Sum,
+  other: Sum,
+  seconds: i16,
+  steps: List<(Bool, u8)>,
+) {
+  low = each(drawn.low, -drawn.high, (-drawn.high).nextafter(F64.infinity()))
+  var sum = Sum { reference: Int(seconds) / 10, high: drawn.high, low }
+  if sum.is_negative() { return }
+  for (is_pooled, wait) in steps {
+    next = Sum { ..other, reference: Int(seconds) / 10 + Int(wait) - 128 }
+    if is_pooled and not next.is_negative() {
+      sum.take_in(next)
+    } else {
+      sum.add(position(Int(seconds) + Int(wait) - 128), 1.0)
+    }
+
+    expect not sum.is_negative()
+  }
+}

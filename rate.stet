@@ -11,7 +11,7 @@ pub type Rate {
   pub readonly latest: Moment? = none,  // The time of the latest event, if there has been one.
   amounts: Sum = Sum(),
 }
-  claim if @latest is none { identical(@amounts, Sum()) }
+  claim if @latest is none { @amounts.is_new() }
 
 Rate is Bytes
 
@@ -41,7 +41,7 @@ pub fn Rate.add(edit self, time: Moment, amount: F64 = 1.0) fails NotFinite {
 pub fn Rate.take_in(edit self, other: Rate) fails HalfLivesDiffer {
   claim fails == (old @half_life != other.half_life)
   claim if fails or other.latest is none { identical(self, old self) }
-  claim if succeeds and old @latest is none { self == other }
+  claim if succeeds and old @latest is none { identical(self, other) }
   claim if succeeds { is_later_of_both(@latest, old @latest, other.latest) }
   claim if succeeds { identical(@amounts, (old @amounts).pooled(other.amounts)) }
   claim @half_life == old @half_life

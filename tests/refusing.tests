@@ -1,0 +1,252 @@
+// Rules 16 and 17: bytes that were damaged, that are of something else, or that were forged.
+import bytes { Bytes }
+import crc
+import decay { Average, HalfLife, Rate, Scores }
+import sim
+import ./model { Event, at }
+import ./worker { Call, Worker }
+
+fn ranking_save() -> List<u8> {
+  var songs = Scores<Text>.new(1h), other = Scores<Text>.new(1h)
+  songs.add("Jig", at(10 * 3600), 8.0)
+  songs.add("Reel", at(11 * 3600), 1.0)
+  other.add("Jig", at(11 * 3600), 2.0)
+  other.add("Waltz", at(12 * 3600), 3.0)
+  songs.take_in(other)
+  songs.save()
+}
+
+fn busy_worker() -> Worker {
+  var worker = Worker(1h)
+  for song in 0..3 {
+    worker.add(song, Event { time: at(1000 * song), value: F64(song) - 0.3 })
+  }
+
+  worker
+}
+
+fn expect_damage_is_noticed(saved: [u8], restore: fn([u8]) fails decay.BadSave) {
+  expect restore(saved) succeeds
+  for size in 0..saved.size { expect restore(saved[..size]) fails :damaged }
+  expect restore(concat([saved, [0]])) fails :damaged
+
+  var changed = copy saved
+  for place, byte in saved {
+    for flipped in 1..=255 {
+      changed[place] = byte ^ u8(flipped)
+      expect restore(changed) fails :damaged
+    }
+
+    changed[place] = byte
+  }
+}
+
+test "a save that's cut short, added to or changed in any one byte is refused" {
+  expect_damage_is_noticed(ranking_save(), saved => { _ = Scores<Text>.restore(saved) })
+  expect_damage_is_noticed(busy_worker().average.save(), saved => { _ = Average.restore(saved) })
+  expect_damage_is_noticed(busy_worker().rate.save(), saved => { _ = Rate.restore(saved) })
+}
+
+test "a save of another kind is refused, even an empty one" {
+  Worker { average, rate, scores } = each(busy_worker(), Worker(1h))
+  for saved in [rate.save(), scores.save(), ranking_save()] {
+    expect Average.restore(saved) fails :wrong_kind
+  }
+
+  for saved in [average.save(), scores.save(), ranking_save()] {
+    expect Rate.restore(saved) fails :wrong_kind
+  }
+
+  for saved in [average.save(), rate.save()] { expect Scores<Int>.restore(saved) fails :wrong_kind }
+}
+
+test "keys are refused unless they all fit the key type" {
+  expect Scores<Int>.restore(ranking_save()) fails :wrong_contents
+
+  var numbers = Scores<Int>.new(1h)
+  expect Scores<Text>.restore(numbers.save()).key_count() == 0
+  numbers.add(255, at(0))
+  expect Scores<Text>.restore(numbers.save()) fails :wrong_contents
+  expect Scores<u8>.restore(numbers.save()).score(255) == 1.0
+  numbers.add(each(-1, 256), at(0))
+  expect Scores<u8>.restore(numbers.save()) fails :wrong_contents
+
+  var raw = Scores<List<u8>>.new(1h)
+  raw.add([255], at(0))
+  expect Scores<Text>.restore(raw.save()) fails :wrong_contents
+}
+
+// A forger knows the format, and gets the size and the checksum right.
+fn forge(kind: u8, body: [u8]) -> List<u8> {
+  var saved = concat(["dcay", [1, kind], u64(body.size).le_bytes(), body])
+  saved.put_le32(crc.crc32(0, saved))
+  saved
+}
+
+fn body_of(saved: [u8]) -> List<u8> { copy saved[14..saved.size - 4] }
+
+// These have the saved types' fields, and none of their rules.
+data RawSum { reference: Int = 1, high: F64 = 0.5, low: F64 = 0.0 }
+data RawTally { sum: RawSum = RawSum {}, latest: Int = 0 }
+data RawRate is Bytes { half_life: Int = 1, latest: Int? = 0, amounts: RawSum = RawSum {} }
+data RawScores is Bytes { half_life: Int = 1, latest: Int? = 0, tallies: Map<Int, RawTally> }
+
+data RawAverage is Bytes {
+  half_life: Int = 1,
+  latest: Int? = 0,
+  weighted_values: RawSum = RawSum {},
+  weights: RawSum = RawSum {},
+  lowest: F64 = 1.0,
+  highest: F64 = 1.0,
+}
+
+fn RawAverage.restore(self) -> Average { Average.restore(forge(1, bytes.encode(self))) }
+
+fn RawRate.restore(self) -> Rate { Rate.restore(forge(2, bytes.encode(self))) }
+
+fn RawScores.restore(self) -> Scores<Int> { Scores<Int>.restore(forge(3, bytes.encode(self))) }
+
+fn raw_scores(tally: RawTally) -> RawScores { RawScores { tallies: Map.of_pairs([(0, tally)]) } }
+
+test "a forged sum that's out of range is refused" {
+  expect RawRate {}.restore().latest == at(0) and raw_scores(RawTally {}).restore().score(0) == 1.0
+
+  sum = each(
+    RawSum { high: F64.nan() },
+    RawSum { low: F64.nan() },
+    RawSum { high: F64.infinity() },
+    RawSum { low: -F64.max_value() },
+    RawSum { reference: Int.max_value() },
+    RawSum { reference: Int.min_value() },
+  )
+
+  expect RawAverage { weighted_values: sum }.restore() fails :wrong_contents
+  expect RawAverage { weights: sum }.restore() fails :wrong_contents
+  expect RawRate { amounts: sum }.restore() fails :wrong_contents
+  expect raw_scores(RawTally { sum }).restore() fails :wrong_contents
+}
+
+test "a forged average that breaks a rule is refused" {
+  expect RawAverage {}.restore().value() == 1.0
+
+  forged = each(
+    RawAverage { half_life: 0 },
+    RawAverage { half_life: Int.max_value() },
+    RawAverage { latest: Int.max_value() },
+    RawAverage { latest: none, lowest: F64.infinity(), highest: -F64.infinity() },
+    RawAverage { weights: RawSum { high: -0.5 } },
+    RawAverage { weights: RawSum { low: -0.6 } },
+    RawAverage { lowest: 2.0 },
+    RawAverage { lowest: F64.nan() },
+    RawAverage { highest: F64.infinity() },
+  )
+
+  expect forged.restore() fails :wrong_contents
+}
+
+test "forged events that are after the latest time, or have none, are refused" {
+  expect RawRate { latest: none }.restore() fails :wrong_contents
+  expect RawScores { ..raw_scores(RawTally {}), latest: none }.restore() fails :wrong_contents
+  expect raw_scores(RawTally { latest: 1 }).restore() fails :wrong_contents
+}
+
+test "a forged ranking with the same key twice is refused" {
+  forged = RawScores { tallies: Map.of_pairs([(0x4141, RawTally {}), (0x4242, RawTally {})]) }
+  body = bytes.encode(forged).replace("BB", "AA")
+  expect Scores<Int>.restore(forge(3, body)) fails :wrong_contents
+}
+
+test "a forged count or length takes no memory" {
+  body = body_of(ranking_save())
+  for place in 0..body.size {
+    // These begin a run of bytes, a list, a record or a list of records, with 2^30 items.
+    for kind in [64, 96, 128, 160] {
+      saved = forge(3, concat([body[..place], [u8(kind + 27), 0, 0, 0, 64], body[place + 1..]]))
+      cost = sim.bytes_allocated(() => {
+        _ = Scores<Text>.restore(saved) catch _ {}
+      })
+
+      expect cost <= 64 * saved.size
+    }
+  }
+}
+
+fn expect_sound(worker: Worker) {
+  Worker { average, rate, scores } = worker
+  expect (average.value() else 0.0).is_finite() and average.weight() >= 0.0
+  expect not rate.per_second().is_nan()
+  top = scores.top(scores.key_count())
+  expect top.all(row => not row.score.is_nan()) and top.map(row => -row.score).is_sorted()
+  expect worker.restarted().answers() == worker.answers()
+}
+
+fn expect_stays_sound(take worker: Worker, calls: [Call]) {
+  expect_sound(worker)
+  for call in calls + [Call.double(70)] {
+    worker.make([call])
+    expect_sound(worker)
+  }
+}
+
+type Reference = Int where -(1 << 59) - 1100 <= it <= 1 << 61
+type Part = F64 where it.abs() <= 1e18
+
+test "every call works on any forged sum that's accepted" (
+  reference: Reference,
+  high: Part,
+  low: Part,
+  latest: Moment,
+  half_life: HalfLife,
+  calls: List<Call>,
+) {
+  sum = RawSum { reference, high, low: each(low, -high, 1e24) }
+  weights = if sum.high + sum.low < 0.0 {
+    RawSum { reference, high: -high, low: -sum.low }
+  } else {
+    sum
+  }
+
+  (length, time) = (half_life.micros(), latest.micros())
+  worker = Worker {
+    average: RawAverage {
+      half_life: length,
+      latest: time,
+      weighted_values: sum,
+      weights,
+    }.restore(),
+    rate: RawRate { half_life: length, latest: time, amounts: sum }.restore(),
+    scores: RawScores {
+      ..raw_scores(RawTally { sum, latest: time }),
+      half_life: length,
+      latest: time,
+    }.restore(),
+  }
+
+  expect_stays_sound(worker, calls)
+}
+
+fn tampered(saved: [u8], place: u8, byte: u8) -> List<u8> {
+  var body = body_of(saved)
+  body[Int(place) % body.size] = byte
+  forge(saved[5], body)
+}
+
+test "a save with a forged byte is refused, or else every call works" (
+  place: u8,
+  byte: u8,
+  calls: List<Call>,
+) {
+  busy = busy_worker()
+  average = Average.restore(tampered(busy.average.save(), place, byte)) catch :wrong_contents {
+    busy.average
+  }
+
+  rate = Rate.restore(tampered(busy.rate.save(), place, byte)) catch :wrong_contents { busy.rate }
+  scores = Scores<Int>.restore(tampered(busy.scores.save(), place, byte)) catch :wrong_contents {
+    busy.scores
+  }
+
+  expect_stays_sound(Worker { ..Worker(average.half_life), average }, calls)
+  expect_stays_sound(Worker { ..Worker(rate.half_life), rate }, calls)
+  expect_stays_sound(Worker { ..Worker(scores.half_life), scores }, calls)
+}
