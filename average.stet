@@ -124,7 +124,7 @@ pub fn Average.weight_at(self, time: Moment) -> F64 fails TooEarly {
 pub fn Average.save(self) -> List<u8> { envelope.wrap(:average, bytes.encode(self)) }
 
 pub fn Average.restore(saved: [u8]) -> Average fails BadSave {
-  average = read_save<Average>(:average, saved)
+  average = decoded<Average>(envelope.unwrap(:average, saved))
   if average.weights.is_negative() { fail BadSave.wrong_contents }
   average
 }

@@ -61,8 +61,8 @@ fn refuse_if_different(ours: HalfLife, theirs: HalfLife) {
 
 // A body is in Stet's binary format, whose reader tests each type's `where` and claims. So even a
 // forged one only gives a value that the other calls are written for.
-fn read_save<T: Bytes<Anywhere>>(kind: envelope.Kind, saved: [u8]) -> T {
-  bytes.try_decode<T>(envelope.unwrap(kind, saved)) else fail BadSave.wrong_contents
+fn decoded<T: Bytes<Anywhere>>(body: [u8]) -> T {
+  bytes.try_decode<T>(body) else fail BadSave.wrong_contents
 }
 
 // The claims use these, which share nothing with the code that they judge.

@@ -68,6 +68,8 @@ pub fn unwrap(kind: Kind, saved: [u8]) -> [u8] fails BadSave {
 
 // The size catches every cut or addition, and the checksum every change to one byte.
 fn is_intact(saved: [u8]) -> Bool {
+  claim if result { saved.size >= header_size + checksum_size }
+
   end = saved.size - checksum_size
   end >= header_size
     and saved.starts_with(mark)

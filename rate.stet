@@ -79,7 +79,9 @@ pub fn Rate.per_second_at(self, time: Moment) -> F64 fails TooEarly {
 // Returns bytes from which `Rate.restore` makes this very rate again.
 pub fn Rate.save(self) -> List<u8> { envelope.wrap(:rate, bytes.encode(self)) }
 
-pub fn Rate.restore(saved: [u8]) -> Rate fails BadSave { read_save<Rate>(:rate, saved) }
+pub fn Rate.restore(saved: [u8]) -> Rate fails BadSave {
+  decoded<Rate>(envelope.unwrap(:rate, saved))
+}
 
 // The area under one event's fading weight is half_life / ln 2. So that's the sum at which a stream
 // of one event a second settles.

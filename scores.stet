@@ -12,8 +12,6 @@ pub type Scores<K: Key + Ordered + Copy + Owned> {
     every _, tally in @tallies { tally.latest <= last }
   }
 
-Scores<K: Key + Ordered + Copy + Owned + Bytes<For>> is Bytes
-
 // What's kept of one key's events: their sum, and the time of the latest, whatever its amount.
 type Tally { sum: Sum, latest: Moment }
 
@@ -207,15 +205,31 @@ pub fn Scores.discard_after(edit self, time: Moment) -> ignorable Size {
   before - @tallies.size
 }
 
+// A ranking's save is this, and then its tallies. Scores has no line for Bytes, since `stet add`
+// can't prove the reader and the writer that it would get, and so would reject the package.
+data Heading is Bytes { half_life: HalfLife, latest: Moment? }
+
 // Returns bytes from which `Scores<K>.restore` makes this very ranking again. Whole numbers, text
 // and tuples of them can be saved as keys, and so can your own type if it says `is Bytes`.
 pub fn Scores.save<K: Key + Ordered + Copy + Owned + Bytes<Anywhere>>(self) -> List<u8> {
-  envelope.wrap(:scores, bytes.encode(self))
+  var body = bytes.encode(Heading { half_life: @half_life, latest: @latest })
+  bytes.encode_to(@tallies, edit body)
+  envelope.wrap(:scores, body)
 }
 
 pub fn Scores.restore<K: Key + Ordered + Copy + Owned + Bytes<Anywhere>>(saved: [u8]) -> Scores<K>
     fails BadSave {
-  read_save<Scores<K>>(:scores, saved)
+  body = envelope.unwrap(:scores, saved)
+  var at = 0
+  Heading { half_life, latest } =
+    bytes.try_decode_at<Heading>(body, edit at) else fail :wrong_contents
+  tallies = bytes.try_decode_at<Map<K, Tally>>(body, edit at) else fail :wrong_contents
+  if at != body.size { fail :wrong_contents }
+  if not tallies.all((_, tally) => latest is some(last) and tally.latest <= last) {
+    fail :wrong_contents
+  }
+
+  Scores { half_life, latest, tallies }
 }
 
 fn Scores.as_of(self, key: K, time: Moment) -> F64 {

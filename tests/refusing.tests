@@ -87,9 +87,10 @@ fn body_of(saved: [u8]) -> List<u8> { copy saved[14..saved.size - 4] }
 
 // These have the saved types' fields, and none of their rules.
 data RawSum { reference: Int = 1, high: F64 = 0.5, low: F64 = 0.0 }
-data RawTally { sum: RawSum = RawSum {}, latest: Int = 0 }
+data RawTally is Bytes { sum: RawSum = RawSum {}, latest: Int = 0 }
 data RawRate is Bytes { half_life: Int = 1, latest: Int? = 0, amounts: RawSum = RawSum {} }
-data RawScores is Bytes { half_life: Int = 1, latest: Int? = 0, tallies: Map<Int, RawTally> }
+data RawHeading is Bytes { half_life: Int, latest: Int? }
+data RawScores { half_life: Int = 1, latest: Int? = 0, tallies: Map<Int, RawTally> }
 
 data RawAverage is Bytes {
   half_life: Int = 1,
@@ -104,7 +105,11 @@ fn RawAverage.restore(self) -> Average { Average.restore(forge(1, bytes.encode(s
 
 fn RawRate.restore(self) -> Rate { Rate.restore(forge(2, bytes.encode(self))) }
 
-fn RawScores.restore(self) -> Scores<Int> { Scores<Int>.restore(forge(3, bytes.encode(self))) }
+fn RawScores.body(self) -> List<u8> {
+  bytes.encode(RawHeading { half_life: @half_life, latest: @latest }) + bytes.encode(@tallies)
+}
+
+fn RawScores.restore(self) -> Scores<Int> { Scores<Int>.restore(forge(3, @body())) }
 
 fn raw_scores(tally: RawTally) -> RawScores { RawScores { tallies: Map.of_pairs([(0, tally)]) } }
 
@@ -152,8 +157,15 @@ test "forged events that are after the latest time, or have none, are refused" {
 
 test "a forged ranking with the same key twice is refused" {
   forged = RawScores { tallies: Map.of_pairs([(0x4141, RawTally {}), (0x4242, RawTally {})]) }
-  body = bytes.encode(forged).replace("BB", "AA")
+  body = forged.body().replace("BB", "AA")
   expect Scores<Int>.restore(forge(3, body)) fails :wrong_contents
+}
+
+test "a forged body with anything after its end is refused" {
+  Worker { average, rate, scores } = busy_worker()
+  expect Average.restore(forge(1, body_of(average.save()) + [0])) fails :wrong_contents
+  expect Rate.restore(forge(2, body_of(rate.save()) + [0])) fails :wrong_contents
+  expect Scores<Int>.restore(forge(3, body_of(scores.save()) + [0])) fails :wrong_contents
 }
 
 test "a forged count or length takes no memory" {
