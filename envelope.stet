@@ -11,7 +11,7 @@
 
 import crc
 
-// Saves of every version so far have to restore.
+// Saves of every version so far have to restore, as those in tests/version_1.tests do.
 const version = 1
 
 const mark = "dcay"

@@ -1,0 +1,68 @@
+// Rule 15: saves that version 1 of the format wrote. Never change or remove one of these.
+import codec
+import decay { Average, Rate, Scores }
+
+const ten = Moment.from_seconds(1_799_971_200) + 10h
+
+fn from_hex(digits: Str) -> List<u8> {
+  codec.from_hex(digits.replace("\n", "")) else panic("these are pairs of hex digits")
+}
+
+// This had 100.1 at 10:20, and -10 at 11:00.
+const average_save = """
+  64636179010166000000000000008636030b232741c684a685ba8a1e006c53ac196506e200000000000024c083d02520
+  841ba9e200000000000090bce246b9c67c5114ea3f1a24a1071b00a493d6e2666666666606594083d02520841ba9e288
+  15843dfb3e833ce2f3a11de78e87ea3f1a29a107737bee78
+  """
+
+const empty_average_save = """
+  64636179010169000000000000008636030b232741c684a685ba8ae0e2000000000000f07f83d02520841ba9e2000000
+  0000000000e200000000000000003f4b040000000000081b00a493d6e2000000000000f0ff83d02520841ba9e2000000
+  0000000000e200000000000000003f4b04000000000008ce9e22bb
+  """
+
+test "an average that version 1 saved is restored" {
+  average = Average.restore(from_hex(average_save))
+  expect average.half_life == 1h and average.latest == ten + 1h
+  expect average.value() == 32.55235187303045 and average.weight() == 1.6299605249474367
+
+  empty = Average.restore(from_hex(empty_average_save))
+  expect empty.half_life == 1h and empty.latest is none and empty.value() is none
+}
+
+// This had 7,200.1 at 10:20.
+const rate_save = """
+  6463617901023100000000000000833603ed44c6841e0054461d19650683d02520841ba9e23cf53d61822f983ce2eab2
+  d75dc7b7f13f1a2fa1071b00a493d6bfabefd8
+  """
+
+test "a rate that version 1 saved is restored" {
+  rate = Rate.restore(from_hex(rate_save))
+  expect rate.half_life == 1h and rate.latest == ten + 20m
+  expect rate.per_second() == 1.3863136152082394
+}
+
+// This had 8 for Jig at 10:00, 0.1 for Réel at 10:20, 0 for Air at 11:00, and a key at 12:00 that
+// was then removed.
+const songs_save = """
+  646361790103a400000000000000823603c6841e0010e7821a65061b00a493d666434a6967823603e6e71e00c8bfd518
+  650683d02520841ba9e20000000000000000e2000000000000e03f1a26a1074552c3a9656c823603e6e71e0054461d19
+  650683d02520841ba9e23cf53d618220903ce23cf53d618220f03f1a1fa10743416972823603e6e71e006c53ac196506
+  83d02520841ba9e20000000000000000e200000000000000003f4b0400000000000803519c15
+  """
+
+// This had 3 for -300 at 10:00, and then took in itself 2,000 times.
+const numbers_save = """
+  6463617901034000000000000000823603c6841e00c8bfd51865061b00a493d662392b01823603e6e71e00c8bfd51865
+  0683d02520841ba9e20000000000000000e2000000000000e8421ac4a8075a9aadac
+  """
+
+test "rankings that version 1 saved are restored" {
+  var songs = Scores<Text>.restore(from_hex(songs_save))
+  expect songs.half_life == 1h and songs.latest == ten + 2h
+  expect songs.top(9).map(row => (row.key, row.score))
+    == [("Jig", 2.0), ("Réel", 0.03149802624737183), ("Air", 0.0)]
+  expect songs.discard_after(ten + 30m) == 1 and songs.latest == ten + 20m
+
+  expect Scores<Int>.restore(from_hex(numbers_save)).score_at(-300, ten + 2000h) == 3.0
+}
