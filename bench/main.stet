@@ -99,6 +99,45 @@ fn run_recovery() {
   if scores.top_at(2, now) != [1, 2].map(key => Ranked { key, score: 0.5 }) { fail WrongAnswer {} }
 }
 
+// Returns a ranking of a million keys from `first` on, after saving and restoring it.
+fn restarted_ranking(first: Int) -> Scores<Int> {
+  var scores = Scores<Int>.new(half_life)
+  for key in first..first + key_count { scores.add(key, start) }
+
+  saving_began = Clock.monotonic()
+  saved = scores.save()
+  Console.print("saving {key_count} keys: {Clock.monotonic() - saving_began}, {saved.size} bytes")
+  if saved.size >= 80_000_000 { fail WrongAnswer {} }
+
+  restoring_began = Clock.monotonic()
+  restored = Scores<Int>.restore(saved)
+  Console.print("  restoring them: {Clock.monotonic() - restoring_began}")
+  restored
+}
+
+data TooSlow {}
+
+// Two large rankings share half of their keys. Taking in a small one then has to stay cheap.
+fn run_pooling() {
+  var scores = restarted_ranking(0)
+  other = restarted_ranking(500_000)
+  began = Clock.monotonic()
+  scores.take_in(other)
+  Console.print("pooling {key_count} keys: {Clock.monotonic() - began}")
+  best = [500_000, 500_001].map(key => Ranked { key, score: 1.0 })
+  if scores.key_count() != 1_500_000 { fail WrongAnswer {} }
+  if scores.top_at(2, start + half_life) != best { fail WrongAnswer {} }
+
+  var small = Scores<Int>.new(half_life)
+  small.add(7, start)
+  small_began = Clock.monotonic()
+  for _ in 0..100_000 { scores.take_in(small) }
+  elapsed = Clock.monotonic() - small_began
+  Console.print("  one key, 100,000 times: {elapsed}")
+  if scores.score_at(7, start) != 100_001.0 { fail WrongAnswer {} }
+  if elapsed >= 1s { fail TooSlow {} }
+}
+
 fn main() {
   for order in Order.all {
     run_average(order)
@@ -107,4 +146,5 @@ fn main() {
   }
 
   run_recovery()
+  run_pooling()
 }
