@@ -121,9 +121,16 @@ pub fn Average.weight_at(self, time: Moment) -> F64 fails TooEarly {
 }
 
 // Returns bytes from which `Average.restore` makes this very average again.
-pub fn Average.save(self) -> List<u8> { envelope.wrap(:average, bytes.encode(self)) }
+pub fn Average.save(self) -> List<u8> {
+  claim if not @weights.is_negative() { identical(Average.restore(result), self) }
+
+  envelope.wrap(:average, bytes.encode(self))
+}
 
 pub fn Average.restore(saved: [u8]) -> Average fails BadSave {
+  claim if succeeds { envelope.is_wrapped(saved, :average) }
+  claim never panics
+
   average = decoded<Average>(envelope.unwrap(:average, saved))
   if average.weights.is_negative() { fail BadSave.wrong_contents }
   average

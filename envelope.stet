@@ -44,6 +44,7 @@ BadSave is Shown {
 
 pub fn wrap(kind: Kind, body: [u8]) -> List<u8> {
   claim result.size == body.size + 18
+  claim is_wrapped(result, kind) and result[14..result.size - 4] == body
 
   var saved = List<u8>()
   saved.reserve(header_size + body.size + checksum_size)
@@ -58,6 +59,8 @@ pub fn wrap(kind: Kind, body: [u8]) -> List<u8> {
 
 // Returns the body that was wrapped.
 pub fn unwrap(kind: Kind, saved: [u8]) -> [u8] fails BadSave {
+  claim succeeds == is_wrapped(saved, kind)
+  claim if succeeds { result == saved[14..saved.size - 4] }
   claim never panics
 
   if not is_intact(saved) { fail :damaged }
@@ -75,4 +78,48 @@ fn is_intact(saved: [u8]) -> Bool {
     and saved.starts_with(mark)
     and saved.le64(6) == u64(end - header_size)
     and saved.le32(end) == crc.crc32(0, saved[..end])
+}
+
+// The layout at the top of this file, for the claims.
+pub spec fn is_wrapped(saved: [u8], kind: Kind) -> Bool {
+  saved.size >= 18
+    and saved[..4] == "dcay".bytes
+    and saved[4] == 1
+    and saved[5] == kind.code
+    and saved.le64(6) is some(size)
+    and size == saved.size - 18
+    and saved.le32(saved.size - 4) == crc.crc32_of(0, saved[..saved.size - 4])
+}
+
+// Rule 16: no shorter start of a save is a save, of any kind.
+pub proof fn a_cut_is_noticed(saved: [u8], kind: Kind, size: Size, expected: Kind) {
+  require is_wrapped(saved, kind), size < saved.size
+
+  claim not is_wrapped(saved[..size], expected)
+}
+
+pub proof fn an_addition_is_noticed(saved: [u8], kind: Kind, more: [u8], expected: Kind) {
+  require is_wrapped(saved, kind), more.size > 0
+
+  claim not is_wrapped(saved + more, expected)
+}
+
+pub proof fn a_changed_byte_is_noticed(
+  saved: [u8],
+  kind: Kind,
+  at: Size,
+  byte: u8,
+  expected: Kind,
+) {
+  require is_wrapped(saved, kind), at < saved.size, byte != saved[at]
+
+  claim not is_wrapped(saved.with_item_at(at, byte), expected)
+
+  end = saved.size - 4
+  if at < end {
+    crc.crc32_shows_change(0, saved[..end], at, byte)
+    prove saved.with_item_at(at, byte)[..end] == saved[..end].with_item_at(at, byte)
+  } else {
+    prove saved.with_item_at(at, byte)[..end] == saved[..end]
+  }
 }

@@ -118,10 +118,26 @@ pub fn Sum.plus(self, at: Position, amount: Finite) -> Sum {
   sum
 }
 
+const two_to_the_32 = F64(1 << 32)
+
 // Adds all of another sum's terms.
 pub fn Sum.take_in(edit self, other: Sum) {
   claim if other.is_new() { identical(self, old self) }
   claim if (old self).is_new() { identical(self, other) }
+
+  // Otherwise it's the two sums, each halved for every period up to the later reference.
+  spec later = max(old @reference, other.reference)
+  spec a = faded(old @high, later - old @reference)
+  spec b = faded(old @low, later - old @reference)
+  spec c = faded(other.high, later - other.reference)
+  spec d = faded(other.low, later - other.reference)
+  claim if not (old self).is_new() and not other.is_new() and later + 32 <= last_reference {
+    if @reference == later {
+      is_total_of(@high + @low, a, b, c, d)
+    } else {
+      @reference == later + 32 and is_total_of((@high + @low) * 4_294_967_296.0, a, b, c, d)
+    }
+  }
 
   // Regrouping the parts for an empty sum could change the last digit of a later answer.
   if other.is_new() { return }
@@ -131,19 +147,22 @@ pub fn Sum.take_in(edit self, other: Sum) {
   }
 
   reference = max(@reference, other.reference)
-  (high, low) = pool_pairs(
-    halved(@high, reference - @reference),
-    halved(@low, reference - @reference),
-    halved(other.high, reference - other.reference),
-    halved(other.low, reference - other.reference),
-  )
+  our_high = halved(@high, reference - @reference)
+  our_low = halved(@low, reference - @reference)
+  their_high = halved(other.high, reference - other.reference)
+  their_low = halved(other.low, reference - other.reference)
+  (high, low) = pool_pairs(our_high, our_low, their_high, their_low)
+  proof equal_parts_split_alike(high, low, our_high, our_low, their_high, their_low, a, b, c, d)
+  proof scaling_keeps_total(high, low, a, b, c, d)
 
   // One term is too small to change a large float, but another sum can double it again and again.
   // So a large sum moves its reference on. At the last reference it's infinite at any time anyway.
-  periods = if high.abs() > 1e15 { 32 } else { 0 }
-  @high = halved(high, periods)
-  @low = halved(low, periods)
-  @reference = min(reference + periods, last_reference)
+  if high.abs() <= 1e15 {
+    self = Sum { reference, high, low }
+  } else {
+    moved = min(reference + 32, last_reference)
+    self = Sum { reference: moved, high: high / two_to_the_32, low: low / two_to_the_32 }
+  }
 }
 
 // Returns the two sums pooled. Like `plus`, it's for claims.
@@ -255,16 +274,26 @@ fn add_pairs(high: F64, low: F64, term: F64, term_error: F64) -> (F64, F64) {
 // Like `add_pairs`, but any of the parts may be large. Each pair is first regrouped so that its low
 // part is tiny beside its high one. Otherwise parts that cancel could double without limit.
 fn pool_pairs(high: F64, low: F64, other_high: F64, other_low: F64) -> (F64, F64) {
+  spec is_in_range = are_parts(high, low) and are_parts(other_high, other_low)
+  claim if is_in_range { result.0.abs() <= 3e24 and result.1.abs() <= 1e11 }
+  claim if is_in_range {
+    is_split_of(result.0, result.1, high, low, other_high, other_low)
+  }
+
   (ours, our_error) = two_sum(high, low)
   (theirs, their_error) = two_sum(other_high, other_low)
   (total, error) = two_sum(ours, theirs)
+  proof if is_in_range {
+    pooling_is_accurate(high, low, other_high, other_low, our_error, their_error, error)
+  }
+
   (total, error + (our_error + their_error))
 }
 
 // Returns the rounded sum and exactly what the rounding lost (Knuth's TwoSum).
 fn two_sum(a: F64, b: F64) -> (F64, F64) {
   claim if a.abs() <= 1e18 and b.abs() <= 2.0 { result.0.abs() <= 1e18 and result.1.abs() <= 1e4 }
-  claim if a.abs() <= 1e18 and b.abs() <= 2.0 {
+  claim if a.abs() <= 1e25 and b.abs() <= 1e25 {
     result.0 == a + b and result.1.abs() <= 2e-15 * (a.abs() + b.abs()) + 1e-40
   }
 
@@ -305,4 +334,9 @@ spec fn is_sum_of(high: F64, low: F64, a: F64, b: F64, c: F64) -> Bool {
   sizes = a.abs() + b.abs() + c.abs()
   (high + low - (a + b + c)).abs() <= 1e-14 * sizes + 1e-30
     and high.abs() + low.abs() <= 1.001 * sizes + 1e-30
+}
+
+// `total` is `a + b + c + d` up to rounding.
+spec fn is_total_of(total: F64, a: F64, b: F64, c: F64, d: F64) -> Bool {
+  (total - ((a + b) + (c + d))).abs() <= 1e-14 * (a.abs() + b.abs() + c.abs() + d.abs()) + 1e-30
 }

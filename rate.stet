@@ -77,9 +77,16 @@ pub fn Rate.per_second_at(self, time: Moment) -> F64 fails TooEarly {
 }
 
 // Returns bytes from which `Rate.restore` makes this very rate again.
-pub fn Rate.save(self) -> List<u8> { envelope.wrap(:rate, bytes.encode(self)) }
+pub fn Rate.save(self) -> List<u8> {
+  claim identical(Rate.restore(result), self)
+
+  envelope.wrap(:rate, bytes.encode(self))
+}
 
 pub fn Rate.restore(saved: [u8]) -> Rate fails BadSave {
+  claim if succeeds { envelope.is_wrapped(saved, :rate) }
+  claim never panics
+
   decoded<Rate>(envelope.unwrap(:rate, saved))
 }
 

@@ -77,6 +77,16 @@ pub fn Scores.take_in(edit self, other: Scores<K>) fails HalfLivesDiffer {
   latest = other.latest else return
   @latest = later_of(@latest, latest)
   for key, theirs in other.tallies {
+    invariant every done, given in other.tallies {
+      _rest.has(done)
+        or (@tallies.has(done) and is_pooled(@tallies[done], (old @tallies).get(done), given))
+    }
+
+    invariant every waiting: K {
+      (other.has(waiting) and not _rest.has(waiting))
+        or identical(@tallies.get(waiting), (old @tallies).get(waiting))
+    }
+
     edit tally = @tallies.get_or_insert(key, Tally { sum: Sum(), latest: theirs.latest })
     tally.sum.take_in(theirs.sum)
     tally.latest = max(tally.latest, theirs.latest)
@@ -219,6 +229,8 @@ pub fn Scores.save<K: Key + Ordered + Copy + Owned + Bytes<Anywhere>>(self) -> L
 
 pub fn Scores.restore<K: Key + Ordered + Copy + Owned + Bytes<Anywhere>>(saved: [u8]) -> Scores<K>
     fails BadSave {
+  claim if succeeds { envelope.is_wrapped(saved, :scores) }
+
   body = envelope.unwrap(:scores, saved)
   var at = 0
   Heading { half_life, latest } =

@@ -65,3 +65,69 @@ proof fn weight_cancels(high: F64, low: F64, fraction: F64, weight: F64) {
 
   if weight == 1.0 and low == 0.0 { prove (high + low) / 1.0 == high + low }
 }
+
+spec fn are_parts(high: F64, low: F64) -> Bool { high.abs() <= 1e18 and low.abs() <= 1e24 }
+
+// `high` is the rounded total of the four parts, and `low` is no more than rounding could lose.
+spec fn is_split_of(high: F64, low: F64, a: F64, b: F64, c: F64, d: F64) -> Bool {
+  high == (a + b) + (c + d) and low.abs() <= 5e-15 * (a.abs() + b.abs() + c.abs() + d.abs()) + 1e-35
+}
+
+proof fn pooling_is_accurate(a: F64, b: F64, c: F64, d: F64, first: F64, second: F64, third: F64) {
+  require are_parts(a, b), are_parts(c, d)
+  require first.abs() <= 2e-15 * (a.abs() + b.abs()) + 1e-40
+  require second.abs() <= 2e-15 * (c.abs() + d.abs()) + 1e-40
+  require third.abs() <= 2e-15 * ((a + b).abs() + (c + d).abs()) + 1e-40
+
+  claim ((a + b) + (c + d)).abs() <= 3e24 and (third + (first + second)).abs() <= 1e11
+  claim is_split_of((a + b) + (c + d), third + (first + second), a, b, c, d)
+
+  prove (a + b).abs() <= 1.001 * (a.abs() + b.abs()) + 1e-40
+  prove (c + d).abs() <= 1.001 * (c.abs() + d.abs()) + 1e-40
+}
+
+proof fn equal_parts_split_alike(
+  high: F64,
+  low: F64,
+  a: F64,
+  b: F64,
+  c: F64,
+  d: F64,
+  w: F64,
+  x: F64,
+  y: F64,
+  z: F64,
+) {
+  require are_parts(a, b), are_parts(c, d), is_split_of(high, low, a, b, c, d)
+  require a == w, b == x, c == y, d == z
+
+  claim are_parts(w, x) and are_parts(y, z) and is_split_of(high, low, w, x, y, z)
+
+  prove identical(a.abs(), w.abs()) and identical(b.abs(), x.abs())
+  prove identical(c.abs(), y.abs()) and identical(d.abs(), z.abs())
+
+  equal_terms_add_alike(a, b, w, x)
+  equal_terms_add_alike(c, d, y, z)
+  equal_terms_add_alike(a + b, c + d, w + x, y + z)
+}
+
+proof fn equal_terms_add_alike(a: F64, b: F64, c: F64, d: F64) {
+  require a.abs() <= 1e25, b.abs() <= 1e25, a == c, b == d
+
+  claim a + b == c + d
+}
+
+proof fn scaling_keeps_total(high: F64, low: F64, a: F64, b: F64, c: F64, d: F64) {
+  require are_parts(a, b), are_parts(c, d), high.abs() <= 3e24, low.abs() <= 1e11
+  require is_split_of(high, low, a, b, c, d)
+
+  claim are_parts(high / two_to_the_32, low / two_to_the_32)
+  claim is_total_of(high + low, a, b, c, d)
+  claim is_total_of((high / two_to_the_32 + low / two_to_the_32) * 4_294_967_296.0, a, b, c, d)
+
+  sizes = a.abs() + b.abs() + c.abs() + d.abs()
+  prove high.abs() <= 1.001 * sizes + 1e-40
+  prove (high + low - high).abs() <= 1e-14 * sizes + 1e-30
+  prove ((high / two_to_the_32 + low / two_to_the_32) * 4_294_967_296.0 - high).abs()
+    <= 1e-14 * sizes + 1e-30
+}
