@@ -34,9 +34,14 @@ fn rank_songs() {
   for _ in 0..20 { songs.add("Last Month's Craze", start) }
   for days in 25..=28 { songs.add("New Favourite", start + days * day) }
 
+  // The player restarts. A real one would keep these bytes in a file.
+  songs = Scores<Text>.restore(songs.save())
+
   // A phone that was offline reports its plays late, which makes no difference.
-  songs.add("Road Trip Song", start + 21 * day, 4.0)
-  songs.add("Heard Once", start + 1 * day)
+  var phone = Scores<Text>.new(7 * day)
+  phone.add("Road Trip Song", start + 21 * day, 4.0)
+  phone.add("Heard Once", start + 1 * day)
+  songs.take_in(phone)
 
   today = start + 28 * day
   Console.print("faded songs dropped: {songs.discard_faded(today, 0.1)}")
