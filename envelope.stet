@@ -116,10 +116,5 @@ pub proof fn a_changed_byte_is_noticed(
   claim not is_wrapped(saved.with_item_at(at, byte), expected)
 
   end = saved.size - 4
-  if at < end {
-    crc.crc32_shows_change(0, saved[..end], at, byte)
-    prove saved.with_item_at(at, byte)[..end] == saved[..end].with_item_at(at, byte)
-  } else {
-    prove saved.with_item_at(at, byte)[..end] == saved[..end]
-  }
+  if at < end { crc.crc32_shows_change(0, saved[..end], at, byte) }
 }

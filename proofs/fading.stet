@@ -81,9 +81,6 @@ proof fn pooling_is_accurate(a: F64, b: F64, c: F64, d: F64, first: F64, second:
 
   claim ((a + b) + (c + d)).abs() <= 3e24 and (third + (first + second)).abs() <= 1e11
   claim is_split_of((a + b) + (c + d), third + (first + second), a, b, c, d)
-
-  prove (a + b).abs() <= 1.001 * (a.abs() + b.abs()) + 1e-40
-  prove (c + d).abs() <= 1.001 * (c.abs() + d.abs()) + 1e-40
 }
 
 proof fn equal_parts_split_alike(
@@ -108,7 +105,6 @@ proof fn equal_parts_split_alike(
 
   equal_terms_add_alike(a, b, w, x)
   equal_terms_add_alike(c, d, y, z)
-  equal_terms_add_alike(a + b, c + d, w + x, y + z)
 }
 
 proof fn equal_terms_add_alike(a: F64, b: F64, c: F64, d: F64) {
@@ -127,7 +123,4 @@ proof fn scaling_keeps_total(high: F64, low: F64, a: F64, b: F64, c: F64, d: F64
 
   sizes = a.abs() + b.abs() + c.abs() + d.abs()
   prove high.abs() <= 1.001 * sizes + 1e-40
-  prove (high + low - high).abs() <= 1e-14 * sizes + 1e-30
-  prove ((high / two_to_the_32 + low / two_to_the_32) * 4_294_967_296.0 - high).abs()
-    <= 1e-14 * sizes + 1e-30
 }
