@@ -231,6 +231,13 @@ fn scaled(number: F64, exponent: Int) -> F64 {
     power_has_bits(exponent)
   }
 
+  if -1022 <= exponent <= 1023 { number.ldexp(exponent) } else { scaled_far(number, exponent) }
+}
+
+// This is apart from `scaled`, so that the usual read stays short.
+fn scaled_far(number: F64, exponent: Int) -> F64 {
+  claim if not number.is_nan() { not result.is_nan() }
+
   // Only pooling gets this far, and then only what's left of a sum that has canceled is finite.
   if exponent > 2046 {
     return number.ldexp(1023).ldexp(1023).ldexp(min(exponent - 2046, 1023))
