@@ -2,7 +2,7 @@
 
 Averages, event rates and per-key scores in which each event counts half as much for every half-life
 that has passed since it happened. Events may arrive irregularly or out of order, and the answers
-are the same up to rounding.
+are the same up to rounding. Each can be saved, restored and pooled with others.
 
 Add it to your project with `stet add PATH/TO/THIS/FOLDER local/decay`, and then:
 
@@ -40,7 +40,8 @@ demo/main.stet is a longer example, which `stet run demo/main.stet` builds and r
 | `Scores<K>.new(half_life)` | `add(key, time, amount = 1.0)` | `score(key)`, `top(count)` | `score_at(key, time)`, `top_at(count, time)` |
 
 A time is a `Moment`, and a half-life is a positive `Duration`. Any other half-life panics, so test
-one from a setting with `HalfLife.of(duration)`. Each type has the fields `half_life` and `latest`.
+one from a setting with `HalfLife.of(duration)`. Each type has the fields `half_life` and `latest`,
+and the calls `save()`, `restore(bytes)` and `take_in(other)` (see below).
 `Scores` also has `has(key)`, `key_count()`, `remove(key)`, `discard_faded(time, threshold)` and
 `discard_after(time)`. A key is of any ordered type that holds no float.
 
@@ -83,18 +84,83 @@ nothing changes. The call never fails.
   and nothing brings those back.
 - **An `Average` or a `Rate` can't recover,** and has to be replaced by a new one.
 
+## Saving and restoring
+
+`save()` returns bytes, which are yours to store or send. `restore` gives back an accumulator that
+can't be told from the one that was saved, to the last digit. This one survives a restart:
+
+```stet
+import io
+import local/decay { Scores }
+
+fn main() {
+  var songs = Scores<Text>.restore(io.read("songs.save")) catch io.Error { reason: :missing, .. } {
+    Scores<Text>.new(24h)
+  }
+
+  songs.add("Jig", Clock.now())
+  io.save("songs.save", songs.save())
+}
+```
+
+`Average.restore(bytes)` and `Rate.restore(bytes)` work the same way. The half-life comes from the
+save. Bytes that can't be restored fail with a `BadSave`:
+
+| Case | The bytes |
+|-|-|
+| `:damaged` | are cut short, have anything after their end, have a byte changed, or were never a save |
+| `:unknown_version(number)` | are in a format that this version of the package doesn't know |
+| `:wrong_kind` | are a rate's and you expected an average's, for example |
+| `:wrong_contents` | have a key that doesn't fit your key type, or were forged with impossible values |
+
+- **Every later version of the package** will restore what this one saves.
+- **A ranking can be saved if its keys can be written as bytes.** Whole numbers, text and tuples of
+  them can, and so can your own type if it says `is Bytes`. That it reads back safely, and still does
+  after you change it, is then up to you (`stet doc BYTES SCHEMAS`). Rankings with other keys have
+  every other call.
+- **Bytes may come from anywhere.** Forged ones can't cause a panic, a NaN or a negative weight. But
+  the checksum only catches accidents, so a forger can choose the scores and the times.
+- **A save takes at most 256 bytes,** plus 64 for each key and that key's own bytes.
+
+## Pooling
+
+`one.take_in(other)` makes `one` read as if it had been given the other's events too, and leaves the
+other as it was. Here a load balancer pools its workers' saves:
+
+```stet
+// Each worker sends `latency.save()` once a round.
+fn pooled_latency(saves: [List<u8>]) -> Average {
+  var pooled = Average(10s)  // Start from a new one in each round.
+  for saved in saves { pooled.take_in(Average.restore(saved)) }
+  pooled
+}
+```
+
+- **Pooling a running total again counts its events again,** since events have no identity. A
+  worker's next save still has all that its last one had. So pool into a new accumulator each round.
+- **The half-lives have to be exactly equal,** even if one side is empty. Otherwise the call fails
+  with `HalfLivesDiffer`, and changes nothing. Nothing else is refused.
+- **`latest` becomes the later of the two,** even if that's a forgotten key's, and so does each key's
+  own time. So a timestamp in the future is taken in too, and `discard_after` recovers from it.
+- **A pooled ranking has the keys of both.** Events that one side had forgotten stay forgotten, and
+  the other side's events for that key still count.
+
 ## Cost and accuracy
 
 `Average` and `Rate` have a fixed size, and `Scores` keeps 32 bytes for each key in a hash map. An
 `add` takes constant time, plus the map's lookup. `top` and `discard_faded` look at every key, and
 so does `discard_after` if `latest` is later than its time. Discarding a key frees the spare room,
 while `remove` keeps the room for later keys.
+`take_in` takes constant time, which for `Scores` is for each of the other's keys, plus a lookup.
 A `Str` that's passed for a `Text` key is copied for each call, even if the key is known.
 
 bench/main.stet measured 20 to 40 ns for an event, and 60 to 110 ns with a million integer keys. The
 top 10 of those took about 25 ms, and `discard_after` about 45 ms. After 20 million events, in any of
 three orders, its answers were within 2 parts in 10^15 of the closed form. Where positive and
 negative amounts cancel, the error is relative to their sizes, and not to what's left.
+
+A million integer keys made a save of 46 MB. Saving, restoring and taking them in each took about
+0.1 s. Taking a ranking of one key into one of 1.5 million took about 20 ns.
 
 ## What's proved
 
@@ -120,11 +186,28 @@ negative amounts cancel, the error is relative to their sizes, and not to what's
 - Adding to an `Average` or a `Rate` never allocates. Adding to `Scores` changes only the latest
   time and that key's sum and time, and makes an entry only for a new key.
 
+**Pooling**
+- `take_in` is refused exactly when the half-lives differ. A refusal changes nothing, and nor does
+  taking in a new accumulator. A new `Average` or `Rate` that takes in another becomes its copy, and
+  a new `Scores` gets its latest time and each key's sum and time.
+- Each sum is pooled once with its counterpart. `latest` and each key's time become the later of the
+  two, and an average's range covers both. A ranking's other keys are left as they were.
+- Pooling averages or rates never allocates.
+
+**Saving** (envelope.stet and proved.stet)
+- Restoring a save gives the very value that was saved, for a `Rate`, for `Scores` with `Int` or
+  `Text` keys, and for an `Average` whose weight isn't negative. Only tests show that it never is.
+- Only bytes with the right version, kind, size and checksum are restored. So no save is, once it's
+  cut short, added to or changed in any one byte.
+- No bytes make `restore` panic, for those same types. What it accepts meets the types' rules, so
+  the other proofs cover it too, and no read is NaN.
+
 **The sums behind them** (fading.stet and laws.stet)
-- They never overflow or become NaN, whatever the times, the values or the number of events. Their
-  reference time only moves forward, and ends up the same in any order of arrival.
+- They never overflow or become NaN, whatever the times, the values or the number of events or
+  poolings. An `add` only moves their reference time forward, to the same place in any order.
 - One `add` leaves the old sum plus the event, each halved for its age, to within about 1 part in
-  10^14 of their sizes, plus about 10^-30 of the event that counts for most.
+  10^14 of their sizes, plus about 10^-30 of the event or the pooled sum that counts for most.
+- One pooling leaves the total of the two sums, each halved for its age, to within the same bound.
 - A first event reads as its amount at its own time, to within 2 parts in 10^13.
 - Whole half-lives are exact. A read that's `n` half-lives later has the same digits, times 2^-n.
   An event leaves the very same sum as one that's `n` half-lives later and 2^-n of the amount.
@@ -135,8 +218,12 @@ negative amounts cancel, the error is relative to their sizes, and not to what's
 - They take from std that `frexp` splits an amount into its digits and its exponent, and that
   `exp2` gives the weight within a half-life. That those are the right numbers is only tested.
 - Those about a read's value need its exponent to fit a float. That leaves out a sum whose largest
-  event, once faded, is under about 10^-308 or over about 10^308, and an average of such values.
+  event or pooled total, once faded, is under about 10^-308 or over about 10^308, and an average of
+  such values.
   The one about an average's ratio also needs its total weight not to be zero, which is only tested.
+- The one about a pooled total leaves out a sum that has doubled some 2^60 times, which only a forged
+  save can hold. Such a sum stops growing, and reads as infinite.
+- A restored ranking is the same but for its map's hash table, which no call can see.
 - Those about `Scores` are checked for `Int` keys, and those about the calls that the demo makes for
   `Text` too. The compiler ensures that a read can't change anything.
 
@@ -144,6 +231,12 @@ negative amounts cancel, the error is relative to their sizes, and not to what's
 - Fading by part of a half-life, and how rounding adds up over many events in any order. They're
   compared with a model that keeps every event, with integer arithmetic on whole half-lives, and
   with closed forms on long streams.
+- That events which are split and pooled in any order and grouping give the model's answers. The
+  proofs cover one pooling at a time.
+- That no weight is ever negative. `restore` checks it on every call.
+- The size of a save, the memory that forged bytes can take, that keys of the wrong type are
+  refused, and that saves of version 1 restore. saved/ also records the saved types, so that a build
+  stops if they change in a way that old saves don't fit.
 - Which keys `top` picks, that none comes twice, and their order and ties.
 - That a whole history, in any order of arrival, reads after `discard_after` as if the dropped keys
   had never been added. The proofs cover each of its calls, one at a time.
