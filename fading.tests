@@ -136,3 +136,7 @@ test "no term or pooling makes a sum negative, if none of them is" (
     expect not sum.is_negative()
   }
 }
+
+test "pooling with a new sum regroups nothing, on either side" (sum: Sum) {
+  expect sum.pooled(Sum()) == sum and Sum().pooled(sum) == sum
+}
