@@ -140,8 +140,8 @@ fn pooled_latency(saves: [List<u8>]) -> Average {
   worker's next save still has all that its last one had. So pool into a new accumulator each round.
 - **The half-lives have to be exactly equal,** even if one side is empty. Otherwise the call fails
   with `HalfLivesDiffer`, and changes nothing. Nothing else is refused.
-- **`latest` becomes the later of the two,** even if that's a forgotten key's, and so does each key's
-  own time. So a timestamp in the future is taken in too, and `discard_after` recovers from it.
+- **`latest` becomes the later of the two,** even if that's a forgotten key's, and so does each
+  key's own time. So a future timestamp is taken in too, and `discard_after` recovers from it.
 - **A pooled ranking has the keys of both.** Events that one side had forgotten stay forgotten, and
   the other side's events for that key still count.
 
@@ -221,8 +221,8 @@ A million integer keys made a save of 46 MB. Saving, restoring and taking them i
   event or pooled total, once faded, is under about 10^-308 or over about 10^308, and an average of
   such values.
   The one about an average's ratio also needs its total weight not to be zero, which is only tested.
-- The one about a pooled total leaves out a sum that has doubled some 2^60 times, which only a forged
-  save can hold. Such a sum stops growing, and reads as infinite.
+- The one about a pooled total leaves out a sum that has doubled some 2^60 times, which only a
+  forged save can hold. Such a sum stops growing, and reads as infinite.
 - A restored ranking is the same but for its map's hash table, which no call can see.
 - Those about `Scores` are checked for `Int` keys, and those about the calls that the demo makes for
   `Text` too. The compiler ensures that a read can't change anything.
