@@ -1,7 +1,13 @@
 # Notes
 
 ## Open questions
-None.
+- **Does a late event move a rate's start back?** The ticket starts a rate at the first event that
+  it's given, but then the corrected rate would depend on the order of arrival, against rules 2 and
+  13. Those win, so the start is the earliest event's time. The two only differ once an event from
+  before the first one arrives, or is taken in.
+- **When did a rate that version 1 saved start?** The save doesn't say, so it counts as having run
+  for ever, and its corrected rate is its plain rate. Any guess at a time could inflate a rate that
+  was already right, against rule 20. One that had no events is like a new one.
 
 ## Rules that must always hold
 1. An event counts half as much for every half-life that has passed since it happened.
@@ -33,10 +39,14 @@ None.
 17. No bytes make restoring panic, or take memory out of proportion to their length. If they're
     accepted, no read is NaN, no weight is negative, and every call works.
 18. A save takes at most 256 bytes, plus 64 for each key and that key's own bytes.
+19. A corrected rate is never NaN, and never nearer to zero than the plain rate at the same time.
+20. From 60 half-lives after a rate's start, the two readings agree, up to rounding.
 
 ## Other rules
 - A rate or a score that's too large for a float reads as infinity, and is right again once it has
-  faded enough.
+  faded enough. So does a corrected rate, even if the plain rate fits.
+- A corrected rate is worked out from the plain rate as it reads. If that's too small for a float
+  (under 2.3e-308 in size), both lose digits, and if it's 0, both are.
 - An amount of zero is still an event. It moves `latest`, adds its key, and counts for
   `discard_after`.
 - `remove` and `discard_faded` never move `latest`, so the latest event may be a forgotten key's.
