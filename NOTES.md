@@ -61,5 +61,7 @@
   compared.
 - Two scores that read the same tie, even if they differ a little. So a pair like 0.1 + 0.2 and 0.3
   may tie at one time and not at another, and swap places with no new event.
+- A rate's save is version 2, which the package from before the corrected rate refuses as
+  `:unknown_version(2)`. Averages and rankings are still saved as version 1.
 - A save doesn't name its key type. It restores as any type that all of its keys fit, so `Int` keys
   from 0 to 255 restore as `u8`, and a ranking with no keys restores with any key type.

@@ -12,16 +12,18 @@
 import crc
 
 // Saves of every version so far have to restore, as those in tests/version_1.tests do.
-const version = 1
+const newest_version = 2
 
 const mark = "dcay"
 const header_size = 14
 const checksum_size = 4
 
-pub table Kind | code: u8 {
-  average      | 1
-  rate         | 2
-  scores       | 3
+// A kind is written in the last version that changed it, so that as many readers as possible know
+// it.
+pub table Kind | code: u8 | version: u8 {
+  average      | 1        | 1
+  rate         | 2        | 2
+  scores       | 3        | 1
 }
 
 // Why some bytes couldn't be restored.
@@ -45,11 +47,12 @@ BadSave is Shown {
 pub fn wrap(kind: Kind, body: [u8]) -> List<u8> {
   claim result.size == body.size + 18
   claim is_wrapped(result, kind) and result[14..result.size - 4] == body
+  claim result[4] == kind.version
 
   var saved = List<u8>()
   saved.reserve(header_size + body.size + checksum_size)
   saved.extend(mark)
-  saved.push(version)
+  saved.push(kind.version)
   saved.push(kind.code)
   saved.put_le64(u64(body.size))
   saved.extend(body)
@@ -64,8 +67,9 @@ pub fn unwrap(kind: Kind, saved: [u8]) -> [u8] fails BadSave {
   claim never panics
 
   if not is_intact(saved) { fail :damaged }
-  if saved[4] != version { fail :unknown_version(saved[4]) }
+  if not 1 <= saved[4] <= newest_version { fail :unknown_version(saved[4]) }
   if saved[5] != kind.code { fail :wrong_kind }
+  if saved[4] > kind.version { fail :unknown_version(saved[4]) }
   saved[header_size..saved.size - checksum_size]
 }
 
@@ -84,7 +88,7 @@ fn is_intact(saved: [u8]) -> Bool {
 pub spec fn is_wrapped(saved: [u8], kind: Kind) -> Bool {
   saved.size >= 18
     and saved[..4] == "dcay".bytes
-    and saved[4] == 1
+    and (saved[4] == 1 or (saved[4] == 2 and kind == :rate))
     and saved[5] == kind.code
     and saved.le64(6) is some(size)
     and size == saved.size - 18

@@ -6,13 +6,23 @@ test "a body comes back as it was wrapped, and only as its own kind" (kind: Kind
   }
 }
 
-test "an intact save of any other version is refused by its number" (number: u8) {
-  if number == 1 { return }
-  var saved = wrap(:rate, "body")
-  saved.truncate(saved.size - 4)
-  saved[4] = number
-  saved.put_le32(crc.crc32(0, saved))
-  expect unwrap(:rate, saved) fails :unknown_version(reported) and reported == number
+test "a rate is written as version 2, and the other kinds as version 1" {
+  expect [Kind.average, Kind.rate, Kind.scores].map(kind => wrap(kind, "body")[4]) == [1, 2, 1]
+}
+
+test "an intact save of any other version is refused by its number" {
+  kind = each(Kind.all)
+  for number in 0..=255 {
+    var saved = wrap(kind, "body")
+    saved.truncate(saved.size - 4)
+    saved[4] = u8(number)
+    saved.put_le32(crc.crc32(0, saved))
+    if number == 1 or (number == 2 and kind == :rate) {
+      expect unwrap(kind, saved) == "body".bytes
+    } else {
+      expect unwrap(kind, saved) fails :unknown_version(reported) and reported == number
+    }
+  }
 }
 
 test "a cut is noticed even if what's left ends in its own checksum" {
