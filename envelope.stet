@@ -18,8 +18,7 @@ const mark = "dcay"
 const header_size = 14
 const checksum_size = 4
 
-// A kind is written in the last version that changed it, so that as many readers as possible know
-// it.
+// Each kind is written as the last version that changed it, so that older packages can read it.
 pub table Kind | code: u8 | version: u8 {
   average      | 1        | 1
   rate         | 2        | 2

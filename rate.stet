@@ -5,13 +5,18 @@ const ln_2 = 2.0.ln()
 // How many events happen each second, or how much of something that they carry, such as bytes.
 //
 // The time before the first event counts as silence, so a steady stream reads as half of its rate
-// after one half-life, and 97% of it after five.
+// after one half-life, and 97% of it after five. The corrected rate leaves that time out.
 pub type Rate {
   pub readonly half_life: HalfLife,
   pub readonly latest: Moment? = none,  // The time of the latest event, if there has been one.
   amounts: Sum = Sum(),
+
+  // The time of the earliest event. Version 1 didn't save it, so a rate can have events and no
+  // start. It then counts as having run for ever.
+  start: Moment? = none,
 }
   claim if @latest is none { @amounts.is_new() }
+  claim if @start is some(first) { @latest is some(last) and first <= last }
 
 Rate is Bytes
 
@@ -34,6 +39,7 @@ pub fn Rate.add(edit self, time: Moment, amount: F64 = 1.0) fails NotFinite {
   claim never allocates
 
   @amounts.add(Position(time, @half_life), finite(amount))
+  @start = @start_with(time)
   @latest = later_of(@latest, time)
 }
 
@@ -50,6 +56,7 @@ pub fn Rate.take_in(edit self, other: Rate) fails HalfLivesDiffer {
   refuse_if_different(@half_life, other.half_life)
   latest = other.latest else return
   @amounts.take_in(other.amounts)
+  @start = @start_with(other.start)
   @latest = later_of(@latest, latest)
 }
 
@@ -76,6 +83,17 @@ pub fn Rate.per_second_at(self, time: Moment) -> F64 fails TooEarly {
   @as_of(time)
 }
 
+// Returns the corrected rate just after the latest event.
+pub fn Rate.corrected_per_second(self) -> F64? { @corrected_as_of(try @latest) }
+
+// Returns the rate over just the time since the earliest event, which is rough while there have
+// been few. It's none if there have been no events, or if no time has passed since the earliest.
+pub fn Rate.corrected_per_second_at(self, time: Moment) -> F64? fails TooEarly {
+  refuse_if_early(time, @latest)
+  if @latest is none { return none }
+  @corrected_as_of(time)
+}
+
 // Returns bytes from which `Rate.restore` makes this very rate again.
 pub fn Rate.save(self) -> List<u8> {
   claim identical(Rate.restore(result), self)
@@ -94,4 +112,23 @@ pub fn Rate.restore(saved: [u8]) -> Rate fails BadSave {
 // of one event a second settles.
 fn Rate.as_of(self, time: Moment) -> F64 {
   @amounts.value_times(ln_2 / @half_life.float_seconds(), Position(time, @half_life))
+}
+
+fn Rate.corrected_as_of(self, time: Moment) -> F64? {
+  start = @start else return @as_of(time)
+  if time == start { return none }
+  @as_of(time) / settled_share(time - start, @half_life)
+}
+
+type Share = F64 where 0.0 < it <= 1.0
+
+// Returns 1 - 2^-n after n half-lives, which is how much of a steady stream the plain rate shows.
+// Subtracting from 1 would lose every digit when n is tiny, and `expm1` loses none.
+fn settled_share(elapsed: Duration, half_life: HalfLife) -> Share {
+  -(-ln_2 * (F64(elapsed.micros()) / F64(half_life.micros()))).expm1()
+}
+
+// Returns what the start becomes when events with another start are counted too.
+fn Rate.start_with(self, other: Moment?) -> Moment? {
+  if @latest is none { other } else { min(try @start, try other) }
 }

@@ -19,6 +19,23 @@ pub fn Nearby.event(self, origin: Moment, half_life: Duration) -> Event {
 
 pub fn latest(events: [Event]) -> Moment? { events.map(event => event.time).max() }
 
+pub fn earliest(events: [Event]) -> Moment? { events.map(event => event.time).min() }
+
+// What a corrected rate is divided by: 1 - 2^-n, after n half-lives. Under one half-life it's
+// summed as a series, since subtracting would lose digits.
+pub fn share(elapsed: Duration, half_life: Duration) -> F64 {
+  n = F64(elapsed.micros()) / F64(half_life.micros())
+  if n >= 1.0 { return 1.0 - 0.5.pow(n) }
+
+  var term = -1.0, terms = List<F64>()
+  for power in 1..=20 {
+    term *= -0.6931471805599453 * n / F64(power)
+    terms.push(term)
+  }
+
+  math.exact_sum(terms)
+}
+
 // Each event counts half as much for every half-life that has passed since it happened.
 pub fn total(events: [Event], half_life: Duration, now: Moment) -> F64 {
   math.exact_sum(events.map(event => {
