@@ -47,6 +47,16 @@ test "a rate counts another's events each time that it takes them in" {
   expect rate.per_second_at(hour(11)) == before and rate.latest == hour(11)
 }
 
+test "a pooled rate starts at the earlier start, whichever takes in the other" {
+  var rate = Rate(1h), other = Rate(1h)
+  rate.add(hour(10), 0.0)
+  other.add(hour(11), 7200.0)
+  if each(false, true) { swap(edit rate, edit other) }
+
+  rate.take_in(other)
+  expect rate.corrected_per_second()?.to_fixed(6) == "2.772589"
+}
+
 test "the failure names both half-lives" {
   expect "{HalfLivesDiffer { ours: 10s, theirs: 1500ms }}"
     == "can't take in a half-life of 1.5s, since this one is 10s"
@@ -91,14 +101,17 @@ test "another half-life is refused and changes nothing, even if either side is e
   if each(false, true) {
     other_average.add(hour(11), 9.0)
     other_rate.add(hour(11))
+    other_rate.add(hour(9))
     other_songs.add("Reel", hour(11))
   }
 
+  corrected = rate.corrected_per_second_at(hour(12))
   before = (average.value(), average.latest, rate.per_second(), rate.latest, top_ten(songs))
   expect average.take_in(other_average) fails HalfLivesDiffer { ours: 1h, theirs }
   expect rate.take_in(other_rate) fails HalfLivesDiffer { ours: 1h, theirs }
   expect songs.take_in(other_songs) fails HalfLivesDiffer { ours: 1h, theirs }
   expect (average.value(), average.latest, rate.per_second(), rate.latest, top_ten(songs)) == before
+  expect rate.corrected_per_second_at(hour(12)) == corrected
 }
 
 test "an accumulator can take in itself" {

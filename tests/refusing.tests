@@ -77,8 +77,8 @@ test "keys are refused unless they all fit the key type" {
 }
 
 // A forger knows the format, and gets the size and the checksum right.
-fn forge(kind: u8, body: [u8]) -> List<u8> {
-  var saved = concat(["dcay", [1, kind], u64(body.size).le_bytes(), body])
+fn forge(kind: u8, body: [u8], version: u8 = 1) -> List<u8> {
+  var saved = concat(["dcay", [version, kind], u64(body.size).le_bytes(), body])
   saved.put_le32(crc.crc32(0, saved))
   saved
 }
@@ -88,7 +88,14 @@ fn body_of(saved: [u8]) -> List<u8> { copy saved[14..saved.size - 4] }
 // These have the saved types' fields, and none of their rules.
 data RawSum { reference: Int = 1, high: F64 = 0.5, low: F64 = 0.0 }
 data RawTally is Bytes { sum: RawSum = RawSum {}, latest: Int = 0 }
-data RawRate is Bytes { half_life: Int = 1, latest: Int? = 0, amounts: RawSum = RawSum {} }
+
+data RawRate is Bytes {
+  half_life: Int = 1,
+  latest: Int? = 0,
+  amounts: RawSum = RawSum {},
+  start: Int? = none,
+}
+
 data RawHeading is Bytes { half_life: Int, latest: Int? }
 data RawScores { half_life: Int = 1, latest: Int? = 0, tallies: Map<Int, RawTally> }
 
@@ -103,7 +110,7 @@ data RawAverage is Bytes {
 
 fn RawAverage.restore(self) -> Average { Average.restore(forge(1, bytes.encode(self))) }
 
-fn RawRate.restore(self) -> Rate { Rate.restore(forge(2, bytes.encode(self))) }
+fn RawRate.restore(self) -> Rate { Rate.restore(forge(2, bytes.encode(self), 2)) }
 
 fn RawScores.body(self) -> List<u8> {
   bytes.encode(RawHeading { half_life: @half_life, latest: @latest }) + bytes.encode(@tallies)
@@ -155,6 +162,15 @@ test "forged events that are after the latest time, or have none, are refused" {
   expect raw_scores(RawTally { latest: 1 }).restore() fails :wrong_contents
 }
 
+test "a forged start that's after the latest event, or has none, is refused" {
+  expect RawRate { start: -1 }.restore().corrected_per_second() is not none
+  expect RawRate { start: each(1, Int.min_value()) }.restore() fails :wrong_contents
+
+  empty = RawRate { latest: none, amounts: RawSum { reference: -(1 << 59) - 1100, high: 0.0 } }
+  expect empty.restore().latest is none
+  expect RawRate { ..empty, start: 0 }.restore() fails :wrong_contents
+}
+
 test "a forged ranking with the same key twice is refused" {
   forged = RawScores { tallies: Map.of_pairs([(0x4141, RawTally {}), (0x4242, RawTally {})]) }
   body = forged.body().replace("BB", "AA")
@@ -187,6 +203,10 @@ fn expect_sound(worker: Worker) {
   Worker { average, rate, scores } = worker
   expect (average.value() else 0.0).is_finite() and average.weight() >= 0.0
   expect not rate.per_second().is_nan()
+  if rate.corrected_per_second() is some(corrected) {
+    expect corrected.abs() >= rate.per_second().abs()
+  }
+
   top = scores.top(scores.key_count())
   expect top.all(row => not row.score.is_nan()) and top.map(row => -row.score).is_sorted()
   expect worker.restarted().answers() == worker.answers()
@@ -208,6 +228,7 @@ test "every call works on any forged sum that's accepted" (
   high: Part,
   low: Part,
   latest: Moment,
+  start: Moment?,
   half_life: HalfLife,
   calls: List<Call>,
 ) {
@@ -226,7 +247,12 @@ test "every call works on any forged sum that's accepted" (
       weighted_values: sum,
       weights,
     }.restore(),
-    rate: RawRate { half_life: length, latest: time, amounts: sum }.restore(),
+    rate: RawRate {
+      half_life: length,
+      latest: time,
+      amounts: sum,
+      start: start.map(first => min(first, latest).micros()),
+    }.restore(),
     scores: RawScores {
       ..raw_scores(RawTally { sum, latest: time }),
       half_life: length,
@@ -240,7 +266,7 @@ test "every call works on any forged sum that's accepted" (
 fn tampered(saved: [u8], place: u8, byte: u8) -> List<u8> {
   var body = body_of(saved)
   body[Int(place) % body.size] = byte
-  forge(saved[5], body)
+  forge(saved[5], body, saved[4])
 }
 
 test "a save with a forged byte is refused, or else every call works" (

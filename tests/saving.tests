@@ -44,6 +44,7 @@ test "a restored rate goes on where the saved one was" {
   expect restored.half_life == 1h and restored.latest == hour(10)
   restored.add(hour(11), 3600.0)
   expect restored.per_second().is_near(1.386294, 1e-6)
+  expect restored.corrected_per_second()?.to_fixed(6) == "2.772589"
 }
 
 test "a restored ranking keeps each key's own latest time" {

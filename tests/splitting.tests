@@ -30,6 +30,13 @@ fn expect_as_in_model(plays: [(Song, Event)], half_life: HalfLife, seed: Int) {
   expect average.weight().is_near(weight, 1e-13 * weight)
   expect rate.per_second().is_near(total * per_second, tolerance * per_second)
 
+  start = model.earliest(events) else panic("there's a latest event")
+  expect (rate.corrected_per_second() is none) == (start == latest)
+  if rate.corrected_per_second() is some(corrected) {
+    share = model.share(latest - start, half_life)
+    expect (corrected * share).is_near(total * per_second, tolerance * per_second)
+  }
+
   for song in 0..4 {
     own = plays.filter(play => play.0 == song).map(play => play.1)
     expected = model.total(own, half_life, latest)

@@ -72,7 +72,12 @@ pub data Answers {
 
 pub fn Worker.answers(self) -> Answers {
   top: List<Ranked<Int>> = @scores.top(@scores.key_count())
-  numbers: List<F64?> = [@average.value(), @average.weight(), @rate.per_second()]
+  numbers: List<F64?> = [
+    @average.value(),
+    @average.weight(),
+    @rate.per_second(),
+    @rate.corrected_per_second(),
+  ]
   Answers {
     half_lives: [@average.half_life, @rate.half_life, @scores.half_life],
     times: [@average.latest, @rate.latest, @scores.latest],
