@@ -31,6 +31,7 @@ pub fn Rate.add(edit self, time: Moment, amount: F64 = 1.0) fails NotFinite {
   claim fails == not amount.is_finite()
   claim if fails { identical(self, old self) }
   claim if succeeds { is_latest(@latest, old @latest, time) }
+  claim if succeeds { is_start_of_both(@start, old self, time) }
   claim if succeeds {
     identical(@amounts, (old @amounts).plus(Position(time, @half_life), amount))
   }
@@ -38,8 +39,9 @@ pub fn Rate.add(edit self, time: Moment, amount: F64 = 1.0) fails NotFinite {
   claim @half_life == old @half_life
   claim never allocates
 
-  @amounts.add(Position(time, @half_life), finite(amount))
+  accepted = finite(amount)
   @start = @start_with(time)
+  @amounts.add(Position(time, @half_life), accepted)
   @latest = later_of(@latest, time)
 }
 
@@ -49,14 +51,15 @@ pub fn Rate.take_in(edit self, other: Rate) fails HalfLivesDiffer {
   claim if fails or other.latest is none { identical(self, old self) }
   claim if succeeds and old @latest is none { identical(self, other) }
   claim if succeeds { is_later_of_both(@latest, old @latest, other.latest) }
+  claim if succeeds and other.latest is not none { is_start_of_both(@start, old self, other.start) }
   claim if succeeds { identical(@amounts, (old @amounts).pooled(other.amounts)) }
   claim @half_life == old @half_life
   claim never allocates
 
   refuse_if_different(@half_life, other.half_life)
   latest = other.latest else return
-  @amounts.take_in(other.amounts)
   @start = @start_with(other.start)
+  @amounts.take_in(other.amounts)
   @latest = later_of(@latest, latest)
 }
 
@@ -84,11 +87,41 @@ pub fn Rate.per_second_at(self, time: Moment) -> F64 fails TooEarly {
 }
 
 // Returns the corrected rate just after the latest event.
-pub fn Rate.corrected_per_second(self) -> F64? { @corrected_as_of(try @latest) }
+pub fn Rate.corrected_per_second(self) -> F64? {
+  claim if @latest is some(last) {
+    identical(result, @corrected_per_second_at(last))
+  } else {
+    result is none
+  }
+
+  @corrected_as_of(try @latest)
+}
 
 // Returns the rate over just the time since the earliest event, which is rough while there have
 // been few. It's none if there have been no events, or if no time has passed since the earliest.
 pub fn Rate.corrected_per_second_at(self, time: Moment) -> F64? fails TooEarly {
+  claim fails == is_early(time, @latest)
+  claim if succeeds { (result is none) == (@latest is none or @start == time) }
+  claim if succeeds and result is some(corrected) {
+    plain = @per_second_at(time)
+    if @start is some(first) {
+      corrected == plain / share_after(time - first, @half_life)
+    } else {
+      corrected == plain
+    }
+  }
+
+  // Rule 19.
+  claim if succeeds and result is some(corrected) {
+    plain = @per_second_at(time)
+    not corrected.is_nan() and if plain < 0.0 { corrected <= plain } else { corrected >= plain }
+  }
+
+  // Rule 20.
+  claim if succeeds and @start is some(first) {
+    if time.micros() - first.micros() >= 60 * @half_life.micros() { result == @per_second_at(time) }
+  }
+
   refuse_if_early(time, @latest)
   if @latest is none { return none }
   @corrected_as_of(time)
@@ -117,18 +150,51 @@ fn Rate.as_of(self, time: Moment) -> F64 {
 fn Rate.corrected_as_of(self, time: Moment) -> F64? {
   start = @start else return @as_of(time)
   if time == start { return none }
-  @as_of(time) / settled_share(time - start, @half_life)
+  scaled_up(@as_of(time), settled_share(time - start, @half_life))
 }
 
 type Share = F64 where 0.0 < it <= 1.0
 
+fn scaled_up(plain: F64, share: Share) -> F64 {
+  claim identical(result, plain / share)
+  claim if not plain.is_nan() { not result.is_nan() }
+  claim if plain < 0.0 { result <= plain }
+  claim if plain >= 0.0 { result >= plain }
+  claim if share == 1.0 and not plain.is_nan() { result == plain }
+
+  plain / share
+}
+
 // Returns 1 - 2^-n after n half-lives, which is how much of a steady stream the plain rate shows.
 // Subtracting from 1 would lose every digit when n is tiny, and `expm1` loses none.
 fn settled_share(elapsed: Duration, half_life: HalfLife) -> Share {
+  // By now it would round to 1 anyway.
+  if elapsed / half_life >= 60 { return 1.0 }
   -(-ln_2 * (F64(elapsed.micros()) / F64(half_life.micros()))).expm1()
 }
 
 // Returns what the start becomes when events with another start are counted too.
 fn Rate.start_with(self, other: Moment?) -> Moment? {
   if @latest is none { other } else { min(try @start, try other) }
+}
+
+// The claims use these.
+
+spec fn is_start_of_both(after: Moment?, before: Rate, other: Moment?) -> Bool {
+  if before.latest is none {
+    after == other
+  } else if before.start is some(ours) and other is some(theirs) {
+    after == if ours <= theirs { ours } else { theirs }
+  } else {
+    after is none
+  }
+}
+
+spec fn share_after(elapsed: Duration, half_life: HalfLife) -> F64 {
+  half_lives = F64(elapsed.micros()) / F64(half_life.micros())
+  if elapsed.micros() >= 60 * half_life.micros() {
+    1.0
+  } else {
+    -(-0.6931471805599453 * half_lives).expm1()
+  }
 }
