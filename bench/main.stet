@@ -54,6 +54,10 @@ fn run_rate(order: Order) {
 
   expected = series(event_count, 1ms) * 2.0.ln() / half_life.float_seconds()
   report("rate, {order}", began, rate.per_second(), expected)
+
+  half_lives = F64(event_count - 1) / F64(half_life.ms())
+  corrected = rate.corrected_per_second() else fail WrongAnswer {}
+  report("  corrected", began, corrected, expected / (1.0 - 0.5.pow(half_lives)))
 }
 
 // The keys take turns, so the last key has the latest events and the highest score.
