@@ -21,6 +21,12 @@ fn main() {
   for second in 0..600 { requests.add(now - 1s * second) }
   Console.print("{requests.per_second_at(now + 1m).to_fixed(1)} a second")  // 0.5 a second
 
+  var started = Rate(1m)
+  started.add(now - 10s, 0.0)  // An amount of zero marks when the watching began.
+  for tick in 0..1000 { started.add(now - 10ms * tick) }
+  Console.print("{started.per_second().to_fixed(0)} a second")  // 11 a second
+  if started.corrected_per_second() is some(rate) { Console.print("really {rate.to_fixed(0)}") }  // really 100
+
   var songs = Scores<Text>.new(24h)
   songs.add("Jig", now - 48h, 3.0)
   songs.add("Reel", now)
@@ -36,7 +42,7 @@ demo/main.stet is a longer example, which `stet run demo/main.stet` builds and r
 | | Record an event | Read as of the latest event | Read as of that time or later |
 |-|-|-|-|
 | `Average(half_life)` | `add(time, value)` | `value()`, `weight()` | `value_at(time)`, `weight_at(time)` |
-| `Rate(half_life)` | `add(time, amount = 1.0)` | `per_second()` | `per_second_at(time)` |
+| `Rate(half_life)` | `add(time, amount = 1.0)` | `per_second()`, `corrected_per_second()` | `per_second_at(time)`, `corrected_per_second_at(time)` |
 | `Scores<K>.new(half_life)` | `add(key, time, amount = 1.0)` | `score(key)`, `top(count)` | `score_at(key, time)`, `top_at(count, time)` |
 
 A time is a `Moment`, and a half-life is a positive `Duration`. Any other half-life panics, so test
@@ -48,8 +54,8 @@ and the calls `save()`, `restore(bytes)` and `take_in(other)` (see below).
 - **An empty average** is `none`. An empty rate and an unknown key's score are 0.
 - **Silence doesn't change an average,** since all of its weights fade together. `weight_at` says
   how many fresh values it's still worth.
-- **A rate starts from zero.** A steady stream reads as half of its rate after one half-life, and
-  97% of it after five.
+- **A plain rate starts from zero.** A steady stream reads as half of its rate after one half-life,
+  and 97% of it after five. The corrected rate makes up for that (see below).
 - **A NaN or an infinity** fails with `NotFinite`. Any finite number is accepted, even a negative one.
 - **A read before the latest event** fails with `TooEarly`. If your clock can step back, or events
   come from other machines' clocks, read at `max(now, rate.latest else now)`. Check timestamps from
@@ -60,6 +66,23 @@ and the calls `save()`, `restore(bytes)` and `take_in(other)` (see below).
   the same. Scores that are too small or too large for a float (under 2.3e-308 in size, or infinite)
   keep their true order instead, so the order holds even after they have faded to 0. Time alone can
   only swap two keys whose scores are within rounding of each other.
+
+## The corrected rate
+
+The plain rate counts the time before a rate started as silence. The corrected rate counts only the
+time since. It's the plain rate divided by 1 − 2^−n, where n is the half-lives since the start. So
+it's twice the plain rate after one half-life, four thirds of it after two, and the same from 60 on.
+
+- **It's rough while it rests on only a few events.** Two that are a millisecond apart read as 2,000
+  a second.
+- **A rate starts at its earliest event,** even if that one arrives late. Add an amount of zero to
+  mark when you began watching. A timestamp far in the past undoes the correction for good.
+- **It's `none`** if there have been no events, or if no time has passed since the start.
+- **A pooled rate starts at the earlier start.** So a worker that began later counts as silent until
+  then, and the result can be less than the sum of the workers' corrected rates.
+- **A save keeps the start,** and the time until it's restored counts as silence. A rate that had
+  events when version 1 of the format saved it has no start, so its corrected rate is always its
+  plain rate. That goes for any rate that takes it in too.
 
 ## Recovering from a timestamp in the future
 
@@ -113,7 +136,8 @@ save. Bytes that can't be restored fail with a `BadSave`:
 | `:wrong_kind` | are a rate's and you expected an average's, for example |
 | `:wrong_contents` | have a key that doesn't fit your key type, or were forged with impossible values |
 
-- **Every later version of the package** will restore what this one saves.
+- **Every later version of the package** will restore what this one saves. One from before the
+  corrected rate can't restore this one's rates, so upgrade whatever reads them first.
 - **A ranking can be saved if its keys can be written as bytes.** Whole numbers, text and tuples of
   them can, and so can your own type if it says `is Bytes`. That it reads back safely, and still does
   after you change it, is then up to you (`stet doc BYTES SCHEMAS`). Rankings with other keys have
@@ -170,8 +194,8 @@ A million integer keys made a save of 46 MB. Saving, restoring and taking them i
   time that `Scores` keeps for that key. `remove` and `discard_faded` never move `latest`.
 - The `_at` reads refuse exactly the times before `latest`. A read without `_at` is the one with it,
   as of `latest`.
-- Each accepted event goes into the right sums once, with its own time and amount. A weight, a rate
-  and a score are each their sum as of the time that was asked for.
+- Each accepted event goes into the right sums once, with its own time and amount. A weight, a plain
+  rate and a score are each their sum as of the time that was asked for.
 - An average is `none` exactly when nothing has been added. Otherwise it's the ratio of its two
   sums, clamped so that it's always from the lowest value to the highest.
 - No average, weight, rate or score is ever NaN.
@@ -185,6 +209,15 @@ A million integer keys made a save of 46 MB. Saving, restoring and taking them i
   Otherwise nothing changes.
 - Adding to an `Average` or a `Rate` never allocates. Adding to `Scores` changes only the latest
   time and that key's sum and time, and makes an entry only for a new key.
+
+**The corrected rate**
+- It's never NaN, and never nearer to zero than the plain rate at the same time.
+- From 60 half-lives after the start, it equals the plain rate. With no start, it always does.
+- Before that, it's the plain rate divided by `-expm1(-n ln 2)`. Only tests show that this is
+  1 − 2^−n, up to rounding.
+- A read that isn't refused is `none` exactly when there have been no events, or it's at the start.
+- A first event sets the start. After that, `add` and `take_in` leave the earlier of the two times,
+  or no start if either side has events and no start.
 
 **Pooling**
 - `take_in` is refused exactly when the half-lives differ. A refusal changes nothing, and nor does
@@ -235,13 +268,14 @@ A million integer keys made a save of 46 MB. Saving, restoring and taking them i
   proofs cover one pooling at a time.
 - That no weight is ever negative. `restore` checks it on every call.
 - The size of a save, the memory that forged bytes can take, that keys of the wrong type are
-  refused, and that saves of version 1 restore. saved/ also records the saved types, so that a build
-  stops if they change in a way that old saves don't fit.
+  refused, and that saves of versions 1 and 2 restore. saved/ also records the saved types, so that
+  a build stops if they change in a way that old saves don't fit.
 - Which keys `top` picks, that none comes twice, and their order and ties.
 - That a whole history, in any order of arrival, reads after `discard_after` as if the dropped keys
   had never been added. The proofs cover each of its calls, one at a time.
 - That an event for a known key allocates nothing but the copy of a `Str`, and that
   `discard_faded` and `discard_after` give memory back.
 
-**Checked at run time:** that an event's weight within its half-life is between 1 and 2, and
-that each key that `top` picks is one that's kept. **Only measured:** the time that a call takes.
+**Checked at run time:** that an event's weight within its half-life is between 1 and 2, that a
+corrected rate's divisor is above 0 and at most 1, and that each key that `top` picks is one that's
+kept. **Only measured:** the time that a call takes.
