@@ -188,6 +188,10 @@ A million integer keys made a save of 46 MB. Saving, restoring and taking them i
 
 ## What's proved
 
+A rate keeps one fading sum of its events, a ranking keeps one for each key, and an average keeps
+two: its weighted values and its weights. Most proofs cover one call at a time. That a whole history
+gives the same answers in any order of arrival or pooling is only tested.
+
 **The calls**
 - `add` refuses exactly the numbers that are NaN or infinite, and a refusal changes nothing.
 - `add` leaves `latest` at the later of what it was and the event's time, and does the same for the
@@ -211,10 +215,11 @@ A million integer keys made a save of 46 MB. Saving, restoring and taking them i
   time and that key's sum and time, and makes an entry only for a new key.
 
 **The corrected rate**
-- It's never NaN, and never nearer to zero than the plain rate at the same time.
+- It's never NaN, and never nearer to zero than the plain rate at the same time. That rests on its
+  divisor being above 0 and at most 1, which is checked on every call and not proved.
 - From 60 half-lives after the start, it equals the plain rate. With no start, it always does.
-- Before that, it's the plain rate divided by `-expm1(-n ln 2)`. Only tests show that this is
-  1 − 2^−n, up to rounding.
+- Before that, it's the plain rate divided by what std's `expm1` gives for 1 − 2^−n, where n is the
+  half-lives since the start.
 - A read that isn't refused is `none` exactly when there have been no events, or it's at the start.
 - A first event sets the start. After that, `add` and `take_in` leave the earlier of the two times,
   or no start if either side has events and no start.
@@ -228,32 +233,34 @@ A million integer keys made a save of 46 MB. Saving, restoring and taking them i
 - Pooling averages or rates never allocates.
 
 **Saving** (envelope.stet and proved.stet)
-- Restoring a save gives the very value that was saved, for a `Rate`, for `Scores` with `Int` or
-  `Text` keys, and for an `Average` whose weight isn't negative. Only tests show that it never is.
-- Only bytes with the right version, kind, size and checksum are restored. So no save is, once it's
-  cut short, added to or changed in any one byte.
+- Restoring a save as the same type gives the very value that was saved, for a `Rate`, for `Scores`
+  with `Int` or `Text` keys, and for an `Average` whose weight isn't negative.
+- Only bytes with the right version, kind, size and checksum are restored. So a save is refused if
+  it's cut short, added to or changed in any one byte.
 - No bytes make `restore` panic, for those same types. What it accepts meets the types' rules, so
   the other proofs cover it too, and no read is NaN.
 
 **The sums behind them** (fading.stet and laws.stet)
 - They never overflow or become NaN, whatever the times, the values or the number of events or
-  poolings. An `add` only moves their reference time forward, to the same place in any order.
+  poolings. A read can still be infinite, if the answer is too large for a float.
+- Each is held as of a reference time. An `add` only moves that forward, to the same place in any
+  order.
 - One `add` leaves the old sum plus the event, each halved for its age, to within about 1 part in
   10^14 of their sizes, plus about 10^-30 of the event or the pooled sum that counts for most.
 - One pooling leaves the total of the two sums, each halved for its age, to within the same bound.
 - A first event reads as its amount at its own time, to within 2 parts in 10^13.
 - Whole half-lives are exact. A read that's `n` half-lives later has the same digits, times 2^-n.
   An event leaves the very same sum as one that's `n` half-lives later and 2^-n of the amount.
-- Two events in a row leave the same sum in either order, up to rounding. The bound is 10^-12 of the
-  sum's inner size, so it loosens as events pile up. How fast that size grows isn't proved.
+- Two events in a row leave the same sum in either order, up to rounding. The bound starts at a few
+  parts in 10^12 of the event that counts for most, and loosens as events pile up. How fast it
+  loosens isn't proved.
 
 **Where the proofs stop**
-- They take from std that `frexp` splits an amount into its digits and its exponent, and that
-  `exp2` gives the weight within a half-life. That those are the right numbers is only tested.
-- Those about a read's value need its exponent to fit a float. That leaves out a sum whose largest
-  event or pooled total, once faded, is under about 10^-308 or over about 10^308, and an average of
-  such values.
-  The one about an average's ratio also needs its total weight not to be zero, which is only tested.
+- The arithmetic uses std's `frexp`, `exp2` and `expm1`. That those give the right numbers is only
+  tested.
+- The proofs about a read's value leave out a sum whose largest event or pooled total, once faded,
+  is under about 10^-308 or over about 10^308, and an average of such values.
+- The one about an average's ratio also needs its total weight not to be zero, which is only tested.
 - The one about a pooled total leaves out a sum that has doubled some 2^60 times, which only a
   forged save can hold. Such a sum stops growing, and reads as infinite.
 - A restored ranking is the same but for its map's hash table, which no call can see.
@@ -264,18 +271,22 @@ A million integer keys made a save of 46 MB. Saving, restoring and taking them i
 - Fading by part of a half-life, and how rounding adds up over many events in any order. They're
   compared with a model that keeps every event, with integer arithmetic on whole half-lives, and
   with closed forms on long streams.
-- That events which are split and pooled in any order and grouping give the model's answers. The
-  proofs cover one pooling at a time.
+- That events which are split and pooled in any order and grouping give the model's answers.
 - That no weight is ever negative. `restore` checks it on every call.
-- The size of a save, the memory that forged bytes can take, that keys of the wrong type are
-  refused, and that saves of versions 1 and 2 restore. saved/ also records the saved types, so that
-  a build stops if they change in a way that old saves don't fit.
+- The size of a save, the memory that forged bytes can take, and that saves of versions 1 and 2
+  restore. saved/ also records the saved types, so that a build stops if they change in a way that
+  old saves don't fit.
+- That keys which don't fit your key type are refused, for whole numbers, text and bytes. Other
+  mix-ups can go unnoticed: a `Decimal(2)` key of 1.25 restores as the `Int` 125. So restore with
+  the key type that you saved.
 - Which keys `top` picks, that none comes twice, and their order and ties.
 - That a whole history, in any order of arrival, reads after `discard_after` as if the dropped keys
-  had never been added. The proofs cover each of its calls, one at a time.
+  had never been added.
 - That an event for a known key allocates nothing but the copy of a `Str`, and that
   `discard_faded` and `discard_after` give memory back.
 
-**Checked at run time:** that an event's weight within its half-life is between 1 and 2, that a
-corrected rate's divisor is above 0 and at most 1, and that each key that `top` picks is one that's
-kept. **Only measured:** the time that a call takes.
+**Checked on every call,** which would panic otherwise: that `exp2` gives from 1 to 2 for part of a
+half-life, that a corrected rate's divisor is in range, and that each key that `top` picks is one
+that's kept.
+
+**Only measured:** the time that a call takes.
