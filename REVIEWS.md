@@ -50,3 +50,46 @@ user with no warning.
   ticket accepted this.
 - **Huge amounts that cancel take a small one with them.** At one time, 1, 1e30 and -1e30 scored
   0.9995, and with 1e40 they scored 0. An earlier ticket accepted this too.
+
+## 2027-01-06, a second review, at 03456c2
+
+No new bug was found. The code hasn't changed since the review above, so its two bugs are still open.
+
+### What was tried
+That review covered the arithmetic, so this one looked at keys, forged saves, upgrades and other
+targets, mostly from separate programs that had added the package.
+- 31 key types, with generated keys, through adding, saving, restoring, pooling, ranking and
+  removing. Among them were records, dates, UUIDs, arrays, nested lists and empty values. Scores,
+  the order of ties and the size of a save were right.
+- 2 million saves with a changed body and a right checksum, for averages, rates and six key types.
+  About 330,000 were accepted, with no panic, and no average or rate had a NaN or a negative weight.
+  Counts up to 2^64 − 1 and nesting 5 million deep were refused at once. The most memory seen was 47
+  times the save's size, for a key that was a list of 20 million empty texts.
+- A program that moved from the package at 4e026ee to this one, after `stet accept`. Its saves
+  restored with the same answers, and the old build refused a new rate as an unknown version.
+- Changing a saved record key between releases. A new field worked, and so did an `upgrade` with
+  `is_saved = true`. The compiler stopped an `upgrade` without that, and a change that merged keys.
+- JavaScript and Wasm. The 115 tests in tests/ that can run there passed, and 5,000 random histories
+  gave the same saves and reads as native code did, by their checksums.
+- A caller's `stet release` and `stet prove deps`, and 8 tasks that shared a ranking and an average.
+- Keys that might hash alike (11 patterns), 5 million removals and adds at sizes up to 2^20, and
+  `top` of a million keys in six awkward orders. No step took a second.
+- 1,000 keys that got the same 200 events in different orders tied exactly, and scored exactly 0 once
+  each event was taken back. 200 million amounts that nearly cancel gave the right corrected rate.
+
+### More known gaps, for the owner to decide
+README.md names each of these, so they aren't counted as bugs.
+- **A restored server looks idle again.** With a half-life of a minute, a rate of 100 a second was
+  saved, and restored almost two hours later. After ten more seconds at 100 a second, its corrected
+  rate was 10.9, where a new rate's is 100. That's the reading that the corrected rate was meant to
+  cure, so a server that was down for long does better not to restore its rate.
+- **Recovering can drop the best key.** A song had 10,000 good plays, and one from a clock that was
+  1 ms ahead. Another had a play dated a year ahead. `discard_after(now)`, as in README.md's example,
+  dropped both, and left a song with one play on top. The busiest keys are the likeliest to be hit.
+- **One forged save spoils a pool for good, and its times can look right.** A forged average and a
+  forged ranking, each with `latest` at the present, were restored and taken in. Ten years later,
+  with a half-life of an hour, 1,000 values of 50 left the average at the forger's 1, and the
+  forger's key was first with an infinite score. Neither `discard_after` nor `discard_faded` dropped
+  it. So checking `latest` isn't enough for saves from strangers.
+- **Pooling into the same total each round inflates it.** With a half-life of a minute, a worker at
+  100 a second whose save was taken in every ten seconds made the total read 910.
