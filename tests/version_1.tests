@@ -66,3 +66,18 @@ test "rankings that version 1 saved are restored" {
 
   expect Scores<Int>.restore(from_hex(numbers_save)).score_at(-300, ten + 2000h) == 3.0
 }
+
+// This had 3 for 1.25, with two places. One with 3 for the whole number 125 had the same bytes.
+const price_save = """
+  6463617901033f00000000000000823603c6841e008098281765061b00a493d662187d823603e6e71e00809828176506
+  83d02520841ba9e20000000000000000e2000000000000e83f1a22a10741259a00
+  """
+
+type Cents = Decimal(2)
+
+test "a key that version 1 saved restores as any sort, until it's saved again" {
+  prices = Scores<Cents>.restore(from_hex(price_save))
+  expect prices.score(1.25) == 3.0
+  expect Scores<Int>.restore(from_hex(price_save)).score(125) == 3.0
+  expect Scores<Int>.restore(prices.save()) fails :wrong_contents
+}

@@ -1,0 +1,69 @@
+// Restoring a ranking with another key type than the one that saved it.
+import bytes { Anywhere, Bytes }
+import decay { Scores }
+
+const ten = Moment.from_seconds(1_799_971_200) + 10h
+
+type Tenths = Decimal(1)
+type Cents = Decimal(2)
+type Mills = Decimal(3)
+
+fn save_of<K: Key + Ordered + Copy + Owned + Bytes<Anywhere>>(key: K) -> List<u8> {
+  var scores = Scores<K>.new(1h)
+  scores.add(key, ten, 3.0)
+  scores.save()
+}
+
+test "a decimal is refused with other places and as a whole number, even if it's zero" {
+  price = Cents.units(each(125, 0))
+  saved = save_of(price)
+  expect Scores<Cents>.restore(saved).score(price) == 3.0
+  expect Scores<Mills>.restore(saved) fails :wrong_contents
+  expect Scores<Tenths>.restore(saved) fails :wrong_contents
+  expect Scores<Int>.restore(saved) fails :wrong_contents
+}
+
+fn expect_emptied<K: Key + Ordered + Copy + Owned>(scores: Scores<K>) {
+  expect scores.key_count() == 0 and scores.latest == ten
+}
+
+test "a ranking whose key was removed restores with any key type" {
+  var prices = Scores<Cents>.restore(save_of<Cents>(1.25))
+  prices.remove(1.25)
+  saved = prices.save()
+  expect_emptied(Scores<Cents>.restore(saved))
+  expect_emptied(Scores<Mills>.restore(saved))
+  expect_emptied(Scores<Tenths>.restore(saved))
+  expect_emptied(Scores<Int>.restore(saved))
+  expect_emptied(Scores<Text>.restore(saved))
+}
+
+test "a whole number restores with another width, and not as another sort" {
+  saved = save_of<Int>(125)
+  expect Scores<u8>.restore(saved).score(125) == 3.0
+  expect Scores<i128>.restore(saved).score(125) == 3.0
+  expect Scores<Cents>.restore(saved) fails :wrong_contents
+  expect Scores<Char>.restore(saved) fails :wrong_contents
+  expect Scores<Duration>.restore(saved) fails :wrong_contents
+  expect Scores<Moment>.restore(saved) fails :wrong_contents
+  expect Scores<Bool>.restore(save_of<Int>(1)) fails :wrong_contents
+}
+
+test "a duration is refused as a time" {
+  expect Scores<Moment>.restore(save_of(125us)) fails :wrong_contents
+}
+
+test "a part of a tuple or a list is refused as another sort" {
+  priced = save_of<(Text, Cents)>(("tea", 1.25))
+  expect Scores<(Text, Cents)>.restore(priced).score(("tea", 1.25)) == 3.0
+  expect Scores<(Text, Mills)>.restore(priced) fails :wrong_contents
+  expect Scores<(Text, Int)>.restore(priced) fails :wrong_contents
+
+  counted = save_of<(Text, Int)>(("tea", 125))
+  expect Scores<(Text, u8)>.restore(counted).score(("tea", 125)) == 3.0
+
+  listed = save_of<List<Cents>>([1.25, 2.50])
+  expect Scores<List<Cents>>.restore(listed).score([1.25, 2.50]) == 3.0
+  expect Scores<List<Mills>>.restore(listed) fails :wrong_contents
+  expect Scores<List<Int>>.restore(listed) fails :wrong_contents
+}
