@@ -41,6 +41,9 @@
 18. A save takes at most 256 bytes, plus 64 for each key and that key's own bytes.
 19. A corrected rate is never NaN, and never nearer to zero than the plain rate at the same time.
 20. From 60 half-lives after a rate's start, the two readings agree, up to rounding.
+21. A ranking that's saved as version 2 never restores with a key turned into another sort, however
+    deep in tuples or lists. The sorts are whole numbers, decimals (one for each number of places),
+    characters, truth values, durations and times.
 
 ## Other rules
 - A rate or a score that's too large for a float reads as infinity, and is right again once it has
