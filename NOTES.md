@@ -1,6 +1,15 @@
 # Notes
 
 ## Open questions
+- **Which types are "my own"?** The ticket leaves a change to one as it was. That's taken to mean
+  records, and types with a stand-in. A refined or distinct type has the sort of the type beneath it,
+  since every decimal is a type that its user declares too.
+- **Which types are "times"?** They're taken to be `Moment`, and std's `Timestamp`, `UnixSeconds`,
+  `UnixMilliseconds`, `TimeOfDay` and `FileTime`. The ticket doesn't name dates, so a `Date` has no
+  sort, and still restores as a whole number.
+- **May a huge key type be refused more often?** Past 200 parts (see README.md), its sorts don't fit
+  within rule 18, so a save has their hash. To keep rule 21, it's then also refused for some changes
+  that a smaller type is allowed, such as one part going from text to bytes.
 - **Does a late event move a rate's start back?** The ticket starts a rate at the first event that
   it's given, but then the corrected rate would depend on the order of arrival, against rules 2 and
   13. Those win, so the start is the earliest event's time. The two only differ once an event from
@@ -64,7 +73,7 @@
   compared.
 - Two scores that read the same tie, even if they differ a little. So a pair like 0.1 + 0.2 and 0.3
   may tie at one time and not at another, and swap places with no new event.
-- A rate's save is version 2, which the package from before the corrected rate refuses as
-  `:unknown_version(2)`. Averages and rankings are still saved as version 1.
-- A save doesn't name its key type. It restores as any type that all of its keys fit, so `Int` keys
-  from 0 to 255 restore as `u8`, and a ranking with no keys restores with any key type.
+- Rates and rankings are saved as version 2, and averages as version 1. A package that only knows
+  version 1 of that kind refuses the save as `:unknown_version(2)`.
+- Sorts go by the key types, so even the key `[]` of a list of decimals is refused as a list of
+  whole numbers. A list's item is compared with each part of a tuple that's in its place.

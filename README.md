@@ -134,10 +134,12 @@ save. Bytes that can't be restored fail with a `BadSave`:
 | `:damaged` | are cut short, have anything after their end, have a byte changed, or were never a save |
 | `:unknown_version(number)` | are in a format that this version of the package doesn't know |
 | `:wrong_kind` | are a rate's and you expected an average's, for example |
-| `:wrong_contents` | have a key that doesn't fit your key type, or were forged with impossible values |
+| `:wrong_contents` | have keys of another sort or that don't fit your key type, or were forged with impossible values |
 
-- **Every later version of the package** will restore what this one saves. One from before the
-  corrected rate can't restore this one's rates, so upgrade whatever reads them first.
+- **Every later version of the package** will restore what this one saves.
+- **Upgrade whatever reads saves first,** such as the program that pools them, and then whatever
+  writes them. An earlier package refuses this one's rankings as `:unknown_version(2)`, and one from
+  before the corrected rate refuses its rates too. That also goes for a program that you roll back.
 - **A ranking can be saved if its keys can be written as bytes.** Whole numbers, text and tuples of
   them can, and so can your own type if it says `is Bytes`. That it reads back safely, and still does
   after you change it, is then up to you (`stet doc BYTES SCHEMAS`). Rankings with other keys have
@@ -145,6 +147,29 @@ save. Bytes that can't be restored fail with a `BadSave`:
 - **Bytes may come from anywhere.** Forged ones can't cause a panic, a NaN or a negative weight. But
   the checksum only catches accidents, so a forger can choose the scores and the times.
 - **A save takes at most 256 bytes,** plus 64 for each key and that key's own bytes.
+
+### Restoring with another key type
+
+These are different *sorts* of key: whole numbers, decimals (a sort for each number of places),
+characters, truth values, durations and times. A save is refused as `:wrong_contents` by a key type
+of another sort, or with a part of another sort, however deep in tuples, lists or arrays. So the
+price 1.25 can't come back as 0.125 or as 125. A ranking with no keys restores with any key type.
+
+These mix-ups still go unnoticed if the bytes fit, so restore with the key type that you saved:
+
+- **Any in a save from an earlier package,** which doesn't record sorts. To protect one, restore it
+  with the right type and save it again.
+- **Two types of one sort,** such as dollars and euros with two places, two kinds of id, or a
+  `time.UnixSeconds` and a `Moment`. A refined or distinct type has the sort of the type beneath it,
+  so an `Ascii` is a whole number.
+- **A type that has no sort, on either side.** Those are text, dates, UUIDs, and your own records
+  and types with a stand-in, with all that's inside them. So text can come back as a list of numbers,
+  a `time.Date` as a whole number, and a record's field of 1.25 as 0.125.
+- **A pair of numbers and a value that's written as one,** such as a 128-bit number or a
+  `time.Timestamp`.
+
+A key type of over 200 parts, where each tuple or list counts as two more, is checked more strictly.
+The other type needs the same tuples, lists and sorts in the same places, or else no sorts at all.
 
 ## Pooling
 
@@ -276,9 +301,8 @@ gives the same answers in any order of arrival or pooling is only tested.
 - The size of a save, the memory that forged bytes can take, and that saves of versions 1 and 2
   restore. saved/ also records the saved types, so that a build stops if they change in a way that
   old saves don't fit.
-- That keys which don't fit your key type are refused, for whole numbers, text and bytes. Other
-  mix-ups can go unnoticed: a `Decimal(2)` key of 1.25 restores as the `Int` 125. So restore with
-  the key type that you saved.
+- That keys of another sort are refused, and that other pairs of key types restore exactly if their
+  bytes fit. That's tried for every pair of 23 types, alone and nested.
 - Which keys `top` picks, that none comes twice, and their order and ties.
 - That a whole history, in any order of arrival, reads after `discard_after` as if the dropped keys
   had never been added.

@@ -12,6 +12,7 @@ import bytes { Anywhere, Bytes }
 import sorted
 import ./envelope
 import ./fading { Finite, Position, Standing, Sum }
+import ./sorts
 
 // Any positive Duration. For one that comes from a setting, `HalfLife.of(duration)` tests it.
 pub type HalfLife = fading.HalfLife

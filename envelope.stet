@@ -22,7 +22,7 @@ const checksum_size = 4
 pub table Kind | code: u8 | version: u8 {
   average      | 1        | 1
   rate         | 2        | 2
-  scores       | 3        | 1
+  scores       | 3        | 2
 }
 
 // Why some bytes couldn't be restored.
@@ -72,6 +72,13 @@ pub fn unwrap(kind: Kind, saved: [u8]) -> [u8] fails BadSave {
   saved[header_size..saved.size - checksum_size]
 }
 
+// Returns the version of a save that `unwrap` has accepted.
+pub fn version_of(saved: [u8]) -> u8 {
+  require saved.size >= header_size
+
+  saved[4]
+}
+
 // The size catches every cut or addition, and the checksum every change to one byte.
 fn is_intact(saved: [u8]) -> Bool {
   claim if result { saved.size >= header_size + checksum_size }
@@ -87,7 +94,7 @@ fn is_intact(saved: [u8]) -> Bool {
 pub spec fn is_wrapped(saved: [u8], kind: Kind) -> Bool {
   saved.size >= 18
     and saved[..4] == "dcay".bytes
-    and (saved[4] == 1 or (saved[4] == 2 and kind == :rate))
+    and (saved[4] == 1 or (saved[4] == 2 and kind != :average))
     and saved[5] == kind.code
     and saved.le64(6) is some(size)
     and size == saved.size - 18

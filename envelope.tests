@@ -6,8 +6,8 @@ test "a body comes back as it was wrapped, and only as its own kind" (kind: Kind
   }
 }
 
-test "a rate is written as version 2, and the other kinds as version 1" {
-  expect [Kind.average, Kind.rate, Kind.scores].map(kind => wrap(kind, "body")[4]) == [1, 2, 1]
+test "an average is written as version 1, and the other kinds as version 2" {
+  expect [Kind.average, Kind.rate, Kind.scores].map(kind => wrap(kind, "body")[4]) == [1, 2, 2]
 }
 
 test "an intact save of any other version is refused by its number" {
@@ -17,7 +17,7 @@ test "an intact save of any other version is refused by its number" {
     saved.truncate(saved.size - 4)
     saved[4] = u8(number)
     saved.put_le32(crc.crc32(0, saved))
-    if number == 1 or (number == 2 and kind == :rate) {
+    if number == 1 or (number == 2 and kind != :average) {
       expect unwrap(kind, saved) == "body".bytes
     } else {
       expect unwrap(kind, saved) fails :unknown_version(reported) and reported == number

@@ -215,8 +215,9 @@ pub fn Scores.discard_after(edit self, time: Moment) -> ignorable Size {
   before - @tallies.size
 }
 
-// A ranking's save is this, and then its tallies. Scores has no line for Bytes, since `stet add`
-// can't prove the reader and the writer that it would get, and so would reject the package.
+// A ranking's save is this, then its tallies, and from version 2 on its key type's outline. Scores
+// has no line for Bytes, since `stet add` can't prove the reader and the writer that it would get,
+// and so would reject the package.
 data Heading is Bytes { half_life: HalfLife, latest: Moment? }
 
 // Returns bytes from which `Scores<K>.restore` makes this very ranking again. Whole numbers, text
@@ -224,9 +225,12 @@ data Heading is Bytes { half_life: HalfLife, latest: Moment? }
 pub fn Scores.save<K: Key + Ordered + Copy + Owned + Bytes<Anywhere>>(self) -> List<u8> {
   var body = bytes.encode(Heading { half_life: @half_life, latest: @latest })
   bytes.encode_to(@tallies, edit body)
+  bytes.encode_to(sorts.outline<K>, edit body)
   envelope.wrap(:scores, body)
 }
 
+// Keys are refused if they don't fit K, or were saved as another sort, such as decimals with other
+// places. A save of version 1 doesn't give its sorts, so there they only have to fit.
 pub fn Scores.restore<K: Key + Ordered + Copy + Owned + Bytes<Anywhere>>(saved: [u8]) -> Scores<K>
     fails BadSave {
   claim if succeeds { envelope.is_wrapped(saved, :scores) }
@@ -236,6 +240,11 @@ pub fn Scores.restore<K: Key + Ordered + Copy + Owned + Bytes<Anywhere>>(saved: 
   Heading { half_life, latest } =
     bytes.try_decode_at<Heading>(body, edit at) else fail :wrong_contents
   tallies = bytes.try_decode_at<Map<K, Tally>>(body, edit at) else fail :wrong_contents
+  if envelope.version_of(saved) >= 2 {
+    outline = bytes.try_decode_at<List<u8>>(body, edit at) else fail :wrong_contents
+    if tallies.size > 0 and not sorts.agree(outline, sorts.outline<K>) { fail :wrong_contents }
+  }
+
   if at != body.size { fail :wrong_contents }
   if not tallies.all((_, tally) => latest is some(last) and tally.latest <= last) {
     fail :wrong_contents

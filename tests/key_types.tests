@@ -67,3 +67,61 @@ test "a part of a tuple or a list is refused as another sort" {
   expect Scores<List<Mills>>.restore(listed) fails :wrong_contents
   expect Scores<List<Int>>.restore(listed) fails :wrong_contents
 }
+
+test "it's the types' parts that count, even in an empty list" {
+  expect Scores<List<Int>>.restore(save_of<List<Cents>>([])) fails :wrong_contents
+}
+
+test "sorts are kept where a tuple, an array and a list have the same bytes" {
+  list = save_of<List<Int>>([1, 2])
+  expect Scores<[Int; 2]>.restore(list).score([1, 2]) == 3.0
+  expect Scores<[Cents; 2]>.restore(list) fails :wrong_contents
+
+  expect Scores<List<i128>>.restore(save_of<(Int, Int)>((1, 2))).score([1, 2]) == 3.0
+  expect Scores<List<i128>>.restore(save_of<(Int, Cents)>((1, 1.25))) fails :wrong_contents
+
+  rows = save_of<List<List<Int>>>([[1], [2]])
+  expect Scores<(List<Int>, List<u8>)>.restore(rows).score(([1], [2])) == 3.0
+  expect Scores<(List<Int>, List<Char>)>.restore(rows) fails :wrong_contents
+}
+
+test "bytes are whole numbers, and text has no sort" {
+  raw = save_of<List<u8>>([125])
+  expect Scores<List<Cents>>.restore(raw) fails :wrong_contents
+  expect Scores<Text>.restore(raw).score("}") == 3.0
+  expect Scores<List<u8>>.restore(save_of<Text>("}")).score([125]) == 3.0
+}
+
+data Count is Bytes, Ordered { amount: Int }
+data Cost is Bytes, Ordered { amount: Cents, is_taxed: Bool = false }
+
+test "a record's fields are left to its author, but the parts beside it aren't" {
+  saved = save_of((Count { amount: 125 }, 1))
+  expect Scores<(Cost, Int)>.restore(saved).score((Cost { amount: 1.25 }, 1)) == 3.0
+  expect Scores<(Cost, Bool)>.restore(saved) fails :wrong_contents
+}
+
+type Four<T> = (T, T, T, T)
+
+// The first one's outline is the longest that's saved in full, and the second's is hashed.
+type Wide<T> =
+  List<(Four<Four<Four<Int>>>, Four<(Four<Int>, Four<Int>, Four<Int>)>, Four<Int>, Int, T)>
+
+type Wider<T> = List<(Four<Four<Four<Four<Int>>>>, T)>
+
+test "a key type with hundreds of parts keeps its sorts, and its save keeps to its size" {
+  expect Scores<Wide<Int>>.new(1h).save().size <= 256
+  expect Scores<Wider<Int>>.new(1h).save().size <= 256
+
+  wide = save_of<Wide<Int>>([])
+  expect Scores<Wide<Text>>.restore(wide).score([]) == 3.0
+  expect Scores<Wide<Cents>>.restore(wide) fails :wrong_contents
+
+  wider = save_of<Wider<Int>>([])
+  expect Scores<Wider<u8>>.restore(wider).score([]) == 3.0
+  expect Scores<List<Text>>.restore(wider).score([]) == 3.0
+  expect Scores<Wider<Cents>>.restore(wider) fails :wrong_contents
+  expect Scores<List<(Text, Cents)>>.restore(wider) fails :wrong_contents
+  expect Scores<Wider<Int>>.restore(save_of<List<(Text, Cents)>>([])) fails :wrong_contents
+  expect max(wide.size, wider.size) <= 256 + 64 + 1
+}

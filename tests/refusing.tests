@@ -181,7 +181,24 @@ test "a forged body with anything after its end is refused" {
   Worker { average, rate, scores } = busy_worker()
   expect Average.restore(forge(1, body_of(average.save()) + [0])) fails :wrong_contents
   expect Rate.restore(forge(2, body_of(rate.save()) + [0])) fails :wrong_contents
-  expect Scores<Int>.restore(forge(3, body_of(scores.save()) + [0])) fails :wrong_contents
+  expect Scores<Int>.restore(forge(3, body_of(scores.save()) + [0], 2)) fails :wrong_contents
+  expect Scores<Int>.restore(forge(3, raw_scores(RawTally {}).body() + [0])) fails :wrong_contents
+}
+
+test "a ranking's body is refused under the other version's number" {
+  expect Scores<Text>.restore(forge(3, body_of(ranking_save()), 1)) fails :wrong_contents
+  expect Scores<Int>.restore(forge(3, raw_scores(RawTally {}).body(), 2)) fails :wrong_contents
+}
+
+test "a forged outline of the key type takes little memory" {
+  count = each(1, 100, 199, 100_000)
+  outline = concat([each("(", "[", ")", "(w").repeat(count), "w".repeat(each(1, 100))])
+  saved = forge(3, raw_scores(RawTally {}).body() + bytes.encode(outline), 2)
+  cost = sim.bytes_allocated(() => {
+    _ = Scores<Int>.restore(saved) catch _ {}
+  })
+
+  expect cost <= 64 * saved.size
 }
 
 test "a forged count or length takes no memory" {
@@ -189,7 +206,7 @@ test "a forged count or length takes no memory" {
   for place in 0..body.size {
     // These begin a run of bytes, a list, a record or a list of records, with 2^30 items.
     for kind in [64, 96, 128, 160] {
-      saved = forge(3, concat([body[..place], [u8(kind + 27), 0, 0, 0, 64], body[place + 1..]]))
+      saved = forge(3, concat([body[..place], [u8(kind + 27), 0, 0, 0, 64], body[place + 1..]]), 2)
       cost = sim.bytes_allocated(() => {
         _ = Scores<Text>.restore(saved) catch _ {}
       })

@@ -1,12 +1,15 @@
-// Rule 15 for version 2 of the format, which gave a rate its start. Never change or remove a save.
+// Rule 15 for version 2 of the format, which gave a rate its start, and a ranking its keys' sorts.
+// Never change or remove a save.
 import codec
-import decay { Rate }
+import decay { Rate, Scores }
 
 const ten = Moment.from_seconds(1_799_971_200) + 10h
 
-fn restored(digits: Str) -> Rate {
-  Rate.restore(codec.from_hex(digits.replace("\n", "")) else panic("these are pairs of hex digits"))
+fn from_hex(digits: Str) -> List<u8> {
+  codec.from_hex(digits.replace("\n", "")) else panic("these are pairs of hex digits")
 }
+
+fn restored(digits: Str) -> Rate { Rate.restore(from_hex(digits)) }
 
 // This had 0 at 10:00, and 7,200.1 at 10:20.
 const rate_save = """
@@ -65,4 +68,29 @@ test "an empty rate that version 1 saved starts at its first event" {
   rate.add(ten)
   expect rate.corrected_per_second() is none
   expect rate.corrected_per_second_at(ten + 1h) == 2.0 * rate.per_second_at(ten + 1h)
+}
+
+// This had 3 for ("tea", [1.25, 2.50]) at 10:00.
+const prices_save = """
+  6463617902034c00000000000000823603c6841e00c8bfd51865061b00a493d6626243746561427dfa823603e6e71e00
+  c8bfd518650683d02520841ba9e20000000000000000e2000000000000e83f1a24a10746285f5b435d29805f1ded
+  """
+
+// This had 3 for an empty list, whose type has so many parts that its outline is hashed.
+const wide_save = """
+  6463617902036100000000000000823603c6841e00c8bfd51865061b00a493d66260823603e6e71e00c8bfd518650683
+  d02520841ba9e20000000000000000e2000000000000e83f1a24a107582123f0dc1290e01696bbad50d6e1a8a1d6061a
+  0b981220f6785df641d888f8c05fd567341c27
+  """
+
+type Cents = Decimal(2)
+type Four<T> = (T, T, T, T)
+
+test "rankings that version 2 saved are restored, and only with their own sorts" {
+  prices = Scores<(Text, List<Cents>)>.restore(from_hex(prices_save))
+  expect prices.half_life == 1h and prices.latest == ten
+  expect prices.score(("tea", [1.25, 2.50])) == 3.0
+  expect Scores<(Text, List<Int>)>.restore(from_hex(prices_save)) fails :wrong_contents
+
+  expect Scores<List<Four<Four<Four<Four<Int>>>>>>.restore(from_hex(wide_save)).score([]) == 3.0
 }
