@@ -1,0 +1,31 @@
+#!/bin/sh
+# Tests README.md's own lines for recovering from a timestamp in the future, since users copy them.
+set -e
+package=$PWD
+user=$(mktemp -d)
+trap 'rm -rf "$user"' EXIT
+cd "$user"
+stet new . tool empty
+stet add "$package" local/decay
+
+example=$(sed -n '/^## Recovering/,/^```$/p' "$package/README.md" | sed '1,/^```stet$/d; $d; s/^/  /')
+cat > src/main.tests <<END
+import local/decay { Scores }
+
+const now = Moment.from_seconds(1_799_971_200) + 12h
+
+fn recovered(edit songs: Scores<Text>) -> List<Text> {
+$example
+  best.map(song => "{song.key} {song.score.to_fixed(6)}")
+}
+
+test "a clock that's a millisecond ahead doesn't cost the best song" {
+  var songs = Scores<Text>.new(1h)
+  songs.add("Jig", now - 1h, 10_000.0)
+  songs.add("Jig", now + 1ms)
+  songs.add("Reel", now)
+  songs.add("Waltz", now + 365 * 24h)
+  expect recovered(edit songs) == ["Jig 5000.999037", "Reel 1.000000"]
+}
+END
+stet test
