@@ -27,5 +27,17 @@ test "a clock that's a millisecond ahead doesn't cost the best song" {
   songs.add("Waltz", now + 365 * 24h)
   expect recovered(edit songs) == ["Jig 5000.999037", "Reel 1.000000"]
 }
+
+type Micros = Int where -300_000_000 <= it <= 300_000_000
+
+test "it keeps exactly the songs that are at most five minutes ahead" (lead: Micros, more: u32) {
+  var songs = Scores<Text>.new(1h)
+  songs.add("Waltz", now + 5m + 1us)
+  expect recovered(edit songs).is_empty()
+
+  songs.add("Jig", now + each(1us * lead, 5m))
+  songs.add("Waltz", now + 5m + 1us * (Int(more) + 1))
+  expect recovered(edit songs).size == 1 and songs.has("Jig")
+}
 END
 stet test
