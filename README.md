@@ -88,11 +88,11 @@ it's twice the plain rate after one half-life, four thirds of it after two, and 
 
 The package can't know which timestamps are wrong, so it accepts them all. After one that's far in
 the future, reads at the real time fail, and as of `latest` every other key has faded. Removing its
-key doesn't help. To get a ranking back, say that nothing later than now has really happened:
+key doesn't help. To get a ranking back, say that nothing over five minutes ahead has really happened:
 
 ```stet
-songs.discard_after(now)
-best = songs.top_at(10, now)
+songs.discard_after(now + 5m)  // This spares the keys from a clock that's only a little ahead.
+best = songs.top_at(10, max(now, songs.latest else now))  // This time can't be refused.
 ```
 
 `discard_after(time)` forgets each key that has an event later than that time, whatever its amount,
@@ -101,8 +101,8 @@ or to `none`, even if you had removed the culprit already. If `latest` isn't lat
 nothing changes. The call never fails.
 
 - **The key with the wrong date loses its good events too.** The other keys lose nothing.
-- **A clock that's only a little ahead counts as well.** To spare such keys, pass a time like
-  `now + 5m`, and then read at the later of now and `latest`.
+- **Allow for as much as your clocks can differ.** With `discard_after(now)`, one event that's a
+  millisecond ahead loses its key, and the busiest keys are the likeliest to have one.
 - **Recover before you call `discard_faded`.** As of the wrong date it would drop every other key,
   and nothing brings those back.
 - **An `Average` or a `Rate` can't recover,** and has to be replaced by a new one.
