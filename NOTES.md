@@ -10,13 +10,6 @@
 - **May a huge key type be refused more often?** Past 200 parts (see README.md), its sorts don't fit
   within rule 18, so a save has their hash. To keep rule 21, it's then also refused for some changes
   that a smaller type is allowed, such as one part going from text to bytes.
-- **Does a late event move a rate's start back?** The ticket starts a rate at the first event that
-  it's given, but then the corrected rate would depend on the order of arrival, against rules 2 and
-  13. Those win, so the start is the earliest event's time. The two only differ once an event from
-  before the first one arrives, or is taken in.
-- **When did a rate that version 1 saved start?** The save doesn't say, so it counts as having run
-  for ever, and its corrected rate is its plain rate. Any guess at a time could inflate a rate that
-  was already right, against rule 20. One that had no events is like a new one.
 
 ## Rules that must always hold
 1. An event counts half as much for every half-life that has passed since it happened.
@@ -55,6 +48,9 @@
     characters, truth values, durations and times.
 
 ## Other rules
+- A rate starts at its earliest event, even one that's late or taken in.
+- A rate that version 1 saved with events counts as having run for ever, as does any rate that takes
+  it in. One that had no events is like a new one.
 - A rate or a score that's too large for a float reads as infinity, and is right again once it has
   faded enough. So does a corrected rate, even if the plain rate fits.
 - A corrected rate is worked out from the plain rate as it reads. If that's too small for a float

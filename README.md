@@ -80,9 +80,13 @@ it's twice the plain rate after one half-life, four thirds of it after two, and 
 - **It's `none`** if there have been no events, or if no time has passed since the start.
 - **A pooled rate starts at the earlier start.** So a worker that began later counts as silent until
   then, and the result can be less than the sum of the workers' corrected rates.
-- **A save keeps the start,** and the time until it's restored counts as silence. A rate that had
-  events when version 1 of the format saved it has no start, so its corrected rate is always its
-  plain rate. That goes for any rate that takes it in too.
+- **A restored rate can look idle.** A save keeps the start, and downtime can't be told from silence.
+  With a half-life of a minute, after two hours down, ten seconds at 100 a second give a corrected
+  10.9, where a new rate gives 100. So if you want the rate while you're running, only restore after
+  a gap that's a small part of a half-life. Otherwise start a new rate. A gap of a tenth of a
+  half-life reads up to 7% low for a rate that had settled, and a whole one up to 50%.
+- **A rate that version 1 of the format saved with events** counts as having run for ever, so its
+  corrected rate is always its plain rate. That goes for any rate that takes it in too.
 
 ## Recovering from a timestamp in the future
 

@@ -140,3 +140,17 @@ test "nor do the ends of time, of the half-lives and of the floats" {
     expect_rules_hold(rate_of(events, half_life), first, now)
   }
 }
+
+test "downtime counts as silence, so a restored rate reads lower than a new one" {
+  var before = Rate(1m)
+  before.add(ten, 0.0)
+  for tick in 1..=60_000 { before.add(ten + 10ms * tick) }
+
+  var rates = [Rate.restore(before.save()), Rate(1m)]
+  for edit rate in rates {
+    rate.add(ten + 2h, 0.0)
+    for tick in 1..=1000 { rate.add(ten + 2h + 10ms * tick) }
+  }
+
+  expect rates.map(readings) == ["10.910758 10.910758", "10.910758 100.005776"]
+}
