@@ -148,8 +148,9 @@ save. Bytes that can't be restored fail with a `BadSave`:
   them can, and so can your own type if it says `is Bytes`. That it reads back safely, and still does
   after you change it, is then up to you (`stet doc BYTES SCHEMAS`). Rankings with other keys have
   every other call.
-- **Bytes may come from anywhere.** Forged ones can't cause a panic, a NaN or a negative weight. But
-  the checksum only catches accidents, so a forger can choose the scores and the times.
+- **Only rely on saves that you trust.** Forged bytes can't cause a panic, a NaN or a negative
+  weight. But the checksum only catches accidents, so a forger can choose the keys, the scores and
+  the times, and can spoil a pool for good (see below).
 - **A save takes at most 256 bytes,** plus 64 for each key and that key's own bytes.
 
 ### Restoring with another key type
@@ -197,6 +198,22 @@ fn pooled_latency(saves: [List<u8>]) -> Average {
   key's own time. So a future timestamp is taken in too, and `discard_after` recovers from it.
 - **A pooled ranking has the keys of both.** Events that one side had forgotten stay forgotten, and
   the other side's events for that key still count.
+
+### Pool only saves that you trust
+
+A forged save can have a weight so large that it never fades. It isn't refused, since honest pooling
+can reach any size. **Checking its times isn't enough,** because its `latest` can look right. Years
+later, an average that took it in still reads as the forger's value, and the forger's key still
+scores infinity, and survives both `discard_faded` and `discard_after`.
+
+Every later save of that pool is spoiled too, and so is whatever takes one in. To recover:
+
+- **An `Average` or a `Rate`** has to be replaced. Start a new one, and take in only trusted saves
+  that the forged one never reached.
+- **A ranking** can be rebuilt in the same way. Or `remove` each key that the forged save had, which
+  loses those keys' good events too, and no others. If it also moved `latest` into the future, then
+  call `discard_after` as above. A forged score needn't be infinite, so rebuild if you can't tell
+  which keys it had.
 
 ## Cost and accuracy
 

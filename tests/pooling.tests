@@ -129,3 +129,17 @@ test "pooled scores tie with a single event of their total" (second: u16) {
   for song in ["Air", "Reel"] { songs.add(song, time, 7.0) }
   expect songs.top(3).map(row => row.key) == ["Air", "Jig", "Reel"]
 }
+
+test "a key that a save made infinite survives both discards, until it's removed" {
+  var spam = Scores<Text>.new(1h), songs = Scores<Text>.new(1h)
+  spam.add("Spam", hour(10))
+  for _ in 0..2000 { spam.take_in(spam) }
+  songs.add("Jig", hour(10), 8.0)
+  songs.take_in(Scores<Text>.restore(spam.save()))
+  expect songs.discard_after(hour(12)) == 0 and songs.discard_faded(hour(12), 0.01) == 0
+  expect songs.top_at(10, hour(12)).map(row => (row.key, row.score))
+    == [("Spam", F64.infinity()), ("Jig", 2.0)]
+
+  songs.remove("Spam")
+  expect songs.top_at(10, hour(12)).map(row => (row.key, row.score)) == [("Jig", 2.0)]
+}
