@@ -1,6 +1,9 @@
 # Notes
 
 ## Open questions
+- **Does the rule for whole numbers cover `u128.U128`, and lists of `i128`?** Even 1 is refused
+  between `Int` and the record `U128`, and so is `[1]` between lists of `Int` and of `i128`. Nothing
+  is lost, and the ticket leaves other pairs as they were, so those refusals stay.
 - **Which types are "my own"?** The ticket leaves a change to one as it was. That's taken to mean
   records, and types with a stand-in. A refined or distinct type has the sort of the type beneath it,
   since every decimal is a type that its user declares too.
@@ -71,5 +74,7 @@
   may tie at one time and not at another, and swap places with no new event.
 - Rates and rankings are saved as version 2, and averages as version 1. A package that only knows
   version 1 of that kind refuses the save as `:unknown_version(2)`.
+- Whole numbers restore as any whole-number type that they all fit, except that one from 2^63 up may
+  be refused between a 64-bit type and a 128-bit one. (The first open question has two more cases.)
 - Sorts go by the key types, so even the key `[]` of a list of decimals is refused as a list of
   whole numbers. A list's item is compared with each part of a tuple that's in its place.

@@ -160,6 +160,11 @@ characters, truth values, durations and times. A save is refused as `:wrong_cont
 of another sort, or with a part of another sort, however deep in tuples, lists or arrays. So the
 price 1.25 can't come back as 0.125 or as 125. A ranking with no keys restores with any key type.
 
+Whole numbers restore as any whole-number type that they all fit, except that one from 2^63 up may be
+refused between a 64-bit type and a 128-bit one. That's for the built-in types. std writes its record
+`u128.U128`, and a list or an array of `i128`, in another form than the other widths, so there even
+small numbers may be refused. Nothing is lost, since the save still restores as its own type.
+
 These mix-ups still go unnoticed if the bytes fit, so restore with the key type that you saved:
 
 - **Any in a save from an earlier package,** which doesn't record sorts. To protect one, restore it

@@ -1,6 +1,7 @@
 // Restoring a ranking with another key type than the one that saved it.
 import bytes { Anywhere, Bytes }
 import decay { Scores }
+import u128 { U128 }
 
 const ten = Moment.from_seconds(1_799_971_200) + 10h
 
@@ -47,6 +48,36 @@ test "a whole number restores with another width, and not as another sort" {
   expect Scores<Duration>.restore(saved) fails :wrong_contents
   expect Scores<Moment>.restore(saved) fails :wrong_contents
   expect Scores<Bool>.restore(save_of<Int>(1)) fails :wrong_contents
+}
+
+test "a whole number from 2^63 up may be refused between 64 and 128 bits, but never changes" {
+  expect Scores<i128>.restore(save_of<u64>((1 << 63) - 1)).score((1 << 63) - 1) == 3.0
+
+  saved = save_of<u64>(1 << 63)
+  expect Scores<u64>.restore(saved).score(1 << 63) == 3.0
+  expect Scores<Int>.restore(saved) fails :wrong_contents
+  wider = Scores<i128>.restore(saved) catch :wrong_contents { return }
+  expect wider.score(1 << 63) == 3.0
+}
+
+fn key_in<K: Key + Ordered + Copy + Owned + Bytes<Anywhere>>(saved: [u8]) -> K? {
+  scores = Scores<K>.restore(saved) catch :wrong_contents { return none }
+  scores.top(1)[0].key
+}
+
+test "a smaller whole number restores as exactly the types that it fits" (number: Int) {
+  saved = each(save_of(number), save_of(i128(number)))
+  expect key_in<Int>(saved) == number and key_in<i128>(saved) == i128(number)
+  expect key_in<i8>(saved) == i8.of(number) and key_in<u8>(saved) == u8.of(number)
+  expect key_in<i16>(saved) == i16.of(number) and key_in<u16>(saved) == u16.of(number)
+  expect key_in<i32>(saved) == i32.of(number) and key_in<u32>(saved) == u32.of(number)
+  expect key_in<u64>(saved) == u64.of(number)
+}
+
+test "even a small number is refused where std writes the 128-bit type in another form" {
+  expect key_in<U128>(save_of<Int>(1)) is none and key_in<Int>(save_of(U128 { low: 1 })) is none
+  expect key_in<List<i128>>(save_of<List<Int>>([1])) is none
+  expect key_in<List<Int>>(save_of<List<i128>>([1])) is none
 }
 
 test "a duration is refused as a time" {
