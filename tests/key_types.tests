@@ -15,6 +15,11 @@ fn save_of<K: Key + Ordered + Copy + Owned + Bytes<Anywhere>>(key: K) -> List<u8
   scores.save()
 }
 
+fn key_in<K: Key + Ordered + Copy + Owned + Bytes<Anywhere>>(saved: [u8]) -> K? {
+  scores = Scores<K>.restore(saved) catch :wrong_contents { return none }
+  scores.top(1)[0].key
+}
+
 test "a decimal is refused with other places and as a whole number, even if it's zero" {
   price = Cents.units(each(125, 0))
   saved = save_of(price)
@@ -56,13 +61,8 @@ test "a whole number from 2^63 up may be refused between 64 and 128 bits, but ne
   saved = save_of<u64>(1 << 63)
   expect Scores<u64>.restore(saved).score(1 << 63) == 3.0
   expect Scores<Int>.restore(saved) fails :wrong_contents
-  wider = Scores<i128>.restore(saved) catch :wrong_contents { return }
-  expect wider.score(1 << 63) == 3.0
-}
-
-fn key_in<K: Key + Ordered + Copy + Owned + Bytes<Anywhere>>(saved: [u8]) -> K? {
-  scores = Scores<K>.restore(saved) catch :wrong_contents { return none }
-  scores.top(1)[0].key
+  wider = key_in<i128>(saved)
+  expect wider is none or wider == i128(1 << 63)
 }
 
 test "a smaller whole number restores as exactly the types that it fits" (number: Int) {
