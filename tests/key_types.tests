@@ -123,6 +123,15 @@ test "bytes are whole numbers, and text has no sort" {
   expect Scores<List<u8>>.restore(save_of<Text>("}")).score([125]) == 3.0
 }
 
+type Price = distinct Cents
+Price is Bytes
+
+test "a distinct type has the sort beneath it, even with its own line for Bytes" {
+  saved = save_of(Price(Cents.units(125)))
+  expect key_in<Cents>(saved) == Cents.units(125)
+  expect key_in<Mills>(saved) is none and key_in<Int>(saved) is none
+}
+
 data Count is Bytes, Ordered { amount: Int }
 data Cost is Bytes, Ordered { amount: Cents, is_taxed: Bool = false }
 
