@@ -10,6 +10,9 @@
 - **Which types are "times"?** They're taken to be `Moment`, and std's `Timestamp`, `UnixSeconds`,
   `UnixMilliseconds`, `TimeOfDay` and `FileTime`. The ticket doesn't name dates, so a `Date` has no
   sort, and still restores as a whole number.
+- **Should a pair be refused as a single value?** std writes a large `i128` or a `Timestamp` as a
+  pair of numbers, so the decimals (0.01, 0.02) restore as the `i128` 2^64 + 2. A tuple isn't one of
+  the ticket's sorts, so that's taken to be one of the other pairs of types, which stay as they were.
 - **May a huge key type be refused more often?** Past 200 parts (see README.md), its sorts don't fit
   within rule 18, so a save has their hash. To keep rule 21, it's then also refused for some changes
   that a smaller type is allowed, such as one part going from text to bytes.

@@ -116,6 +116,10 @@ test "sorts are kept where a tuple, an array and a list have the same bytes" {
   expect Scores<(List<Int>, List<Char>)>.restore(rows) fails :wrong_contents
 }
 
+test "a pair has no sort itself, so it still restores as a number that's written as one" {
+  expect key_in<i128>(save_of<(Cents, Cents)>((0.01, 0.02))) == (i128(1) << 64) + 2
+}
+
 test "bytes are whole numbers, and text has no sort" {
   raw = save_of<List<u8>>([125])
   expect Scores<List<Cents>>.restore(raw) fails :wrong_contents
