@@ -47,7 +47,8 @@ demo/main.stet is a longer example, which `stet run demo/main.stet` builds and r
 
 A time is a `Moment`, and a half-life is a positive `Duration`. Any other half-life panics, so test
 one from a setting with `HalfLife.of(duration)`. Each type has the fields `half_life` and `latest`,
-and the calls `save()`, `restore(bytes)` and `take_in(other)` (see below).
+and the calls `save()`, `restore(bytes)` and `take_in(other)` (see below). A ranking's `latest` is
+that of the latest event for any key, so that two keys' scores can be compared.
 `Scores` also has `has(key)`, `key_count()`, `remove(key)`, `discard_faded(time, threshold)` and
 `discard_after(time)`. A key is of any ordered type that holds no float.
 
@@ -159,6 +160,8 @@ These are different *sorts* of key: whole numbers, decimals (a sort for each num
 characters, truth values, durations and times. A save is refused as `:wrong_contents` by a key type
 of another sort, or with a part of another sort, however deep in tuples, lists or arrays. So the
 price 1.25 can't come back as 0.125 or as 125. A ranking with no keys restores with any key type.
+The times are `Moment`, `system.FileTime`, and `Timestamp`, `UnixSeconds`, `UnixMilliseconds` and
+`TimeOfDay` from `time`.
 
 Whole numbers restore as any whole-number type that they all fit, except that one from 2^63 up may be
 refused between a 64-bit type and a 128-bit one. That's for the built-in types. std writes its record

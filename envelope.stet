@@ -101,7 +101,7 @@ pub spec fn is_wrapped(saved: [u8], kind: Kind) -> Bool {
     and saved.le32(saved.size - 4) == crc.crc32_of(0, saved[..saved.size - 4])
 }
 
-// Rule 16: no shorter start of a save is a save, of any kind.
+// Rule 13: no shorter start of a save is a save, of any kind.
 pub proof fn a_cut_is_noticed(saved: [u8], kind: Kind, size: Size, expected: Kind) {
   require is_wrapped(saved, kind), size < saved.size
 

@@ -3,7 +3,7 @@
 
 import ./decay { BadSave, Scores }
 
-// Rule 12.
+// Rule 11.
 pub proof fn int_keys_are_restored_as_saved(scores: Scores<Int>) {
   claim identical(Scores<Int>.restore(scores.save()), scores)
 
@@ -16,7 +16,7 @@ pub proof fn text_keys_are_restored_as_saved(scores: Scores<Text>) {
   maps_go_by_entries()
 }
 
-// Rule 17.
+// Rule 15.
 pub fn restore_int_keys(saved: [u8]) -> Scores<Int> fails BadSave {
   claim never panics
 

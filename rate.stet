@@ -111,13 +111,13 @@ pub fn Rate.corrected_per_second_at(self, time: Moment) -> F64? fails TooEarly {
     }
   }
 
-  // Rule 19.
+  // Rule 10: it's never NaN, or nearer to zero than the plain rate.
   claim if succeeds and result is some(corrected) {
     plain = @per_second_at(time)
     not corrected.is_nan() and if plain < 0.0 { corrected <= plain } else { corrected >= plain }
   }
 
-  // Rule 20.
+  // Rule 10: the two agree from 60 half-lives on.
   claim if succeeds and @start is some(first) {
     if time.micros() - first.micros() >= 60 * @half_life.micros() { result == @per_second_at(time) }
   }

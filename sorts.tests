@@ -4,7 +4,7 @@ type Units = Decimal(0)
 type Cents = Decimal(2)
 type Finest = Decimal(18)
 
-// Rule 15. These are in saves, so never change one.
+// Rule 12. These are in saves, so never change one.
 test "each type has its outline" {
   expect outline<(Int, u8, u64, i128, Size, Ascii)> == "(wwwwww)".bytes
   expect outline<(Units, Cents, Finest)> == "(ACS)".bytes

@@ -107,7 +107,7 @@ test "it agrees with the model, in any order of arrival" (
   }
 }
 
-// Rules 19 and 20.
+// Rule 10.
 fn expect_rules_hold(rate: Rate, start: Moment, now: Moment) {
   plain = rate.per_second_at(now)
   corrected = rate.corrected_per_second_at(now)

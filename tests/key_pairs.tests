@@ -1,4 +1,4 @@
-// Rule 21, for every pair of many key types. If their sorts differ, the save is refused. Otherwise
+// Rule 14, for every pair of many key types. If their sorts differ, the save is refused. Otherwise
 // it restores exactly if std can read the one key's bytes as the other, and with the key std reads.
 import bytes { Anywhere, Bytes }
 import decay { Scores }

@@ -1,4 +1,4 @@
-// Rules 16 and 17: bytes that were damaged, that are of something else, or that were forged.
+// Rules 13 to 15: bytes that were damaged, that are of something else, or that were forged.
 import bytes { Bytes }
 import crc
 import decay { Average, HalfLife, Rate, Scores }

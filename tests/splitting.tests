@@ -1,4 +1,4 @@
-// Rule 13, and rule 4 for pooling: events that are split among workers, and pooled in any way.
+// Rule 2, and rule 4 for pooling: events that are split among workers, and pooled in any way.
 import decay { HalfLife }
 import random
 import ./model { Event, Nearby, at }

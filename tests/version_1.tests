@@ -1,4 +1,4 @@
-// Rule 15: saves that version 1 of the format wrote. Never change or remove one of these.
+// Rule 12: saves that version 1 of the format wrote. Never change or remove one of these.
 import codec
 import decay { Average, Rate, Scores }
 

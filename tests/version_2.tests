@@ -1,4 +1,4 @@
-// Rule 15 for version 2 of the format, which gave a rate its start, and a ranking its keys' sorts.
+// Rule 12 for version 2 of the format, which gave a rate its start, and a ranking its keys' sorts.
 // Never change or remove a save.
 import codec
 import decay { Rate, Scores }
