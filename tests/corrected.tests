@@ -1,15 +1,8 @@
 // The corrected rate, which counts only the time since a rate's start.
 import decay { HalfLife, NotFinite, Rate, TooEarly }
 import random
+import ./helpers { rate_of, ten }
 import ./model { Event, Nearby }
-
-const ten = Moment.from_seconds(1_799_971_200) + 10h
-
-fn rate_of(events: [Event], half_life: HalfLife) -> Rate {
-  var rate = Rate(half_life)
-  for event in events { rate.add(event.time, event.value) }
-  rate
-}
 
 fn shown(plain: F64, corrected: F64?) -> Text {
   "{plain.to_fixed(6)} {corrected?.to_fixed(6) else "none"}"

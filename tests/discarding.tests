@@ -1,4 +1,5 @@
 import decay { NotFinite, Scores, TooEarly }
+import ./helpers { Song }
 import ./model { Event, at }
 
 fn sample() -> Scores<Text> {
@@ -44,7 +45,6 @@ test "a bad threshold or an early time discards nothing" {
   expect scores.key_count() == 3
 }
 
-type Song = Int where 0 <= it < 4
 type Step = add(Song, i8, i8) | remove(Song) | discard(u8, u8) | discard_after(i8)
 
 test "any mix of calls agrees with a log of each key's events" (steps: List<Step>) {

@@ -1,17 +1,8 @@
 import decay { Average, Rate, Scores }
-import ./model { Event, at }
-
-// An event of almost any size, up to 1,000 half-lives of 1m old. A huge old value can then matter
-// as much as a tiny new one. The ranges keep the model's own floats from overflowing.
-data Spread { age_ms: AgeMs, digits: i16, exponent: Exponent }
-type AgeMs = Int where 0 <= it <= 60_000_000
-type Exponent = Int where -990 <= it <= 990
+import ./model { Event, Spread, at }
 
 test "values of very different sizes and ages agree with the model" (spread: List<Spread>) {
-  events = spread.map(each => {
-    Event { time: at(0) - 1ms * each.age_ms, value: F64(each.digits).ldexp(each.exponent) }
-  })
-
+  events = spread.map(each => each.event())
   latest = model.latest(events) else return
   var average = Average(1m), scores = Scores<Int>.new(1m)
   for event in events {

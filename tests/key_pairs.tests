@@ -5,11 +5,10 @@ import decay { Scores }
 import system
 import time
 import u128 { U128 }
+import ./helpers { Cents, Mills }
 
 type Units = Decimal(0)
-type Cents = Decimal(2)
 type Pence = Decimal(2)
-type Mills = Decimal(3)
 type Finest = Decimal(18)
 type Price = Cents where it >= 0
 type UserId = distinct Int

@@ -2,12 +2,9 @@
 import bytes { Anywhere, Bytes }
 import decay { Scores }
 import u128 { U128 }
-
-const ten = Moment.from_seconds(1_799_971_200) + 10h
+import ./helpers { Cents, Four, Mills, ten }
 
 type Tenths = Decimal(1)
-type Cents = Decimal(2)
-type Mills = Decimal(3)
 
 fn save_of<K: Key + Ordered + Copy + Owned + Bytes<Anywhere>>(key: K) -> List<u8> {
   var scores = Scores<K>.new(1h)
@@ -144,8 +141,6 @@ test "a record's fields are left to its author, but the parts beside it aren't" 
   expect Scores<(Cost, Int)>.restore(saved).score((Cost { amount: 1.25 }, 1)) == 3.0
   expect Scores<(Cost, Bool)>.restore(saved) fails :wrong_contents
 }
-
-type Four<T> = (T, T, T, T)
 
 // The first one's outline is the longest that's saved in full, and the second's is hashed.
 type Wide<T> =

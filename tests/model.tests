@@ -7,6 +7,12 @@ pub data Event { time: Moment, value: F64 }
 // An event that's generated close enough to the others for all of them to matter.
 pub data Nearby { step: i16, tenths: i16 }
 
+// An event of almost any size, up to 1,000 half-lives of 1m old. A huge old value can then matter
+// as much as a tiny new one. The ranges keep the model's own floats from overflowing.
+pub data Spread { age_ms: AgeMs, digits: i16, exponent: Exponent }
+pub type AgeMs = Int where 0 <= it <= 60_000_000
+pub type Exponent = Int where -990 <= it <= 990
+
 pub fn at(seconds: Int) -> Moment { Moment.from_seconds(seconds) }
 
 // Spreads events over 65 half-lives or less around `origin`.
@@ -15,6 +21,10 @@ pub fn Nearby.event(self, origin: Moment, half_life: Duration) -> Event {
     time: origin + (half_life / 1000) * Int(@step) + Int(@step) / 1000 * 1us,
     value: F64(@tenths) / 10.0,
   }
+}
+
+pub fn Spread.event(self) -> Event {
+  Event { time: at(0) - 1ms * @age_ms, value: F64(@digits).ldexp(@exponent) }
 }
 
 pub fn latest(events: [Event]) -> Moment? { events.map(event => event.time).max() }

@@ -1,20 +1,6 @@
 // One accumulator taking in another.
 import decay { Average, HalfLivesDiffer, Rate, Scores, TooEarly }
-
-const midnight = Moment.from_seconds(1_799_971_200)
-
-fn hour(hours: Int) -> Moment { midnight + 1h * hours }
-
-fn jig_and_reel() -> Scores<Text> {
-  var songs = Scores<Text>.new(1h)
-  songs.add("Jig", hour(10), 8.0)
-  songs.add("Reel", hour(11), 1.0)
-  songs
-}
-
-fn top_ten(songs: Scores<Text>) -> List<(Text, F64)> {
-  songs.top(10).map(row => (row.key, row.score))
-}
+import ./helpers { hour, jig_and_reel, midnight, top_ten, top_ten_at }
 
 test "pooled averages count each value by its weight, whichever takes in the other" {
   var first = Average(1h), second = Average(1h)
@@ -137,9 +123,8 @@ test "a key that a save made infinite survives both discards, until it's removed
   songs.add("Jig", hour(10), 8.0)
   songs.take_in(Scores<Text>.restore(spam.save()))
   expect songs.discard_after(hour(12)) == 0 and songs.discard_faded(hour(12), 0.01) == 0
-  expect songs.top_at(10, hour(12)).map(row => (row.key, row.score))
-    == [("Spam", F64.infinity()), ("Jig", 2.0)]
+  expect top_ten_at(songs, hour(12)) == [("Spam", F64.infinity()), ("Jig", 2.0)]
 
   songs.remove("Spam")
-  expect songs.top_at(10, hour(12)).map(row => (row.key, row.score)) == [("Jig", 2.0)]
+  expect top_ten_at(songs, hour(12)) == [("Jig", 2.0)]
 }

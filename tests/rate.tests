@@ -1,12 +1,7 @@
 import decay { HalfLife, NotFinite, Rate, TooEarly }
 import random
+import ./helpers { rate_of }
 import ./model { Event, Nearby, at }
-
-fn rate_of(events: [Event], half_life: HalfLife) -> Rate {
-  var rate = Rate(half_life)
-  for event in events { rate.add(event.time, event.value) }
-  rate
-}
 
 test "with no events the rate is zero" {
   expect Rate(10s).per_second() == 0.0 and Rate(10s).per_second_at(at(-5)) == 0.0

@@ -1,24 +1,8 @@
 // Recovering a ranking from a timestamp in the future, with `discard_after`.
 import decay { HalfLife, NotFinite, Scores, TooEarly }
 import random
+import ./helpers { hour, jig_and_reel, scores_of, ten_years_on, top_ten_at }
 import ./model { Event, Nearby }
-
-const midnight = Moment.from_seconds(1_799_971_200)
-const ten_years_on = midnight + 3653 * 24h
-
-fn hour(hours: Int) -> Moment { midnight + 1h * hours }
-
-fn jig_and_reel() -> Scores<Text> {
-  var songs = Scores<Text>.new(1h)
-  songs.add("Jig", hour(10), 8.0)
-  songs.add("Reel", hour(11), 1.0)
-  songs
-}
-
-// These scores are exact, since each time is the start of a half-life.
-fn top_ten(songs: Scores<Text>, time: Moment) -> List<(Text, F64)> {
-  songs.top_at(10, time).map(row => (row.key, row.score))
-}
 
 test "a ranking recovers from a play that's ten years ahead" {
   var songs = jig_and_reel()
@@ -27,7 +11,7 @@ test "a ranking recovers from a play that's ten years ahead" {
 
   expect songs.discard_after(hour(12)) == 1 and songs.latest == hour(11)
   expect songs.score("Jig") == 4.0 and songs.score("Reel") == 1.0
-  expect top_ten(songs, hour(12)) == [("Jig", 2.0), ("Reel", 0.5)]
+  expect top_ten_at(songs, hour(12)) == [("Jig", 2.0), ("Reel", 0.5)]
   expect songs.score_at("Jig", hour(10) + 30m) fails TooEarly {
     time: hour(10) + 30m,
     latest: hour(11),
@@ -43,7 +27,7 @@ test "it recovers even if the culprit was removed already" {
   expect songs.latest == ten_years_on
 
   expect songs.discard_after(hour(12)) == 0 and songs.latest == hour(11)
-  expect top_ten(songs, hour(12)) == [("Jig", 2.0), ("Reel", 0.5)]
+  expect top_ten_at(songs, hour(12)) == [("Jig", 2.0), ("Reel", 0.5)]
 }
 
 test "a later event counts whatever its amount or its turn, and one at that very time doesn't" {
@@ -100,50 +84,47 @@ test "a key's former times don't count against it, however it was forgotten" {
 
   songs.add("Waltz", hour(12), 3.0)
   expect songs.discard_after(hour(12)) == 0 and songs.latest == hour(12)
-  expect top_ten(songs, hour(12)) == [("Waltz", 3.0), ("Jig", 2.0), ("Reel", 0.5)]
+  expect top_ten_at(songs, hour(12)) == [("Waltz", 3.0), ("Jig", 2.0), ("Reel", 0.5)]
 }
 
 test "with every key discarded there's no latest event, and the ranking starts again" {
   var songs = jig_and_reel()
   expect songs.discard_after(hour(9)) == 2
-  expect songs.key_count() == 0 and songs.latest is none and top_ten(songs, hour(8)).is_empty()
+  expect songs.key_count() == 0 and songs.latest is none and top_ten_at(songs, hour(8)).is_empty()
   expect songs.discard_after(hour(9)) == 0
   songs.add("Jig", hour(7))
   expect songs.score_at("Jig", hour(8)) == 0.5
 }
 
-type Song = Int where 0 <= it < 8
-
-data Play { song: Song, event: Event }
-
-fn scores_of(plays: [Play], half_life: HalfLife) -> Scores<Int> {
-  var scores = Scores<Int>.new(half_life)
-  for play in plays { scores.add(play.song, play.event.time, play.event.value) }
-  scores
-}
+// There are twice as many of these as of `Song`, so that some are left after the stray plays.
+type Tune = Int where 0 <= it < 8
 
 // The good plays are recent enough to count. The stray ones have any time and any finite amount.
 test "in any order of arrival, what's left is as if the keys with later events had never come" (
-  good: List<(Song, Nearby)>,
-  stray: List<Play>,
+  good: List<(Tune, Nearby)>,
+  stray: List<(Tune, Event)>,
   time: Moment,
   half_life: HalfLife,
   wait: u8,
   seed: Int,
 ) {
-  var plays = stray.filter(play => play.event.value.is_finite())
+  var plays = List<(Int, Event)>()
+  for (song, event) in stray {
+    if event.value.is_finite() { plays.push((song, event)) }
+  }
+
   for (song, nearby) in good {
     event = nearby.event(time, half_life)
     age = max(event.time - time, time - event.time)
-    plays.push(Play { song, event: Event { ..event, time: time - age } })
+    plays.push((song, Event { ..event, time: time - age }))
   }
 
-  culprits = Set.of(plays.filter(play => play.event.time > time).map(play => play.song))
+  culprits = Set.of(plays.filter(play => play.1.time > time).map(play => play.0))
   var rng = random.new(seed)
   for _ in 0..3 {
     rng.shuffle(edit plays)
     var scores = scores_of(plays, half_life)
-    unharmed = scores_of(plays.filter(play => not culprits.has(play.song)), half_life)
+    unharmed = scores_of(plays.filter(play => not culprits.has(play.0)), half_life)
     expect scores.discard_after(time) == culprits.size
     expect scores.latest == unharmed.latest and scores.top(8) == unharmed.top(8)
     for now in [time, time + (half_life / 7) * Int(wait)] {

@@ -1,24 +1,10 @@
 // Saving and restoring.
 import bytes { Bytes }
 import decay { Average, HalfLife, Rate, Scores, TooEarly }
+import ./helpers { hour, jig_and_reel, ten_years_on, top_ten, top_ten_at }
 import ./worker { Call, Worker }
 
-const midnight = Moment.from_seconds(1_799_971_200)
-
-fn hour(hours: Int) -> Moment { midnight + 1h * hours }
-
-fn jig_and_reel() -> Scores<Text> {
-  var songs = Scores<Text>.new(1h)
-  songs.add("Jig", hour(10), 8.0)
-  songs.add("Reel", hour(11), 1.0)
-  songs
-}
-
 fn restarted(songs: Scores<Text>) -> Scores<Text> { Scores<Text>.restore(songs.save()) }
-
-fn top_ten(songs: Scores<Text>) -> List<(Text, F64)> {
-  songs.top(10).map(row => (row.key, row.score))
-}
 
 test "a restored average keeps its weight" {
   var first = Average(1h), second = Average(1h)
@@ -61,7 +47,6 @@ test "a restored ranking keeps each key's own latest time" {
 }
 
 test "a restored ranking keeps a forgotten key's time as its latest" {
-  ten_years_on = midnight + 3653 * 24h
   var songs = jig_and_reel(), other = Scores<Text>.new(1h)
   other.add("Jig", ten_years_on)
   other.remove("Jig")
@@ -71,8 +56,7 @@ test "a restored ranking keeps a forgotten key's time as its latest" {
   songs.take_in(restored)
   expect songs.top_at(10, hour(12)) fails TooEarly { time: hour(12), latest: ten_years_on }
   expect songs.discard_after(hour(12)) == 0
-  expect songs.top_at(10, hour(12)).map(row => (row.key, row.score))
-    == [("Jig", 2.0), ("Reel", 0.5)]
+  expect top_ten_at(songs, hour(12)) == [("Jig", 2.0), ("Reel", 0.5)]
 }
 
 test "scores that are too small or too large for a float are restored" {

@@ -1,5 +1,6 @@
 import decay { HalfLife, NotFinite, Scores, TooEarly }
 import random
+import ./helpers { Song, scores_of }
 import ./model { Event, Nearby, at }
 
 test "an unknown key scores zero, and reading it doesn't add it" {
@@ -60,30 +61,24 @@ test "a read before the latest event for any key is refused" {
   expect scores.score_at(each(1, 2, 3), at(8)) fails TooEarly { time: at(8), latest: at(9) }
 }
 
-// With so few keys, generated events often share one.
-type Song = Int where 0 <= it < 4
-
-data Play { song: Song, nearby: Nearby }
-
-fn scores_of(plays: [Play], origin: Moment, half_life: HalfLife) -> Scores<Int> {
-  var scores = Scores<Int>.new(half_life)
-  for play in plays {
-    event = play.nearby.event(origin, half_life)
-    scores.add(play.song, event.time, event.value)
-  }
-
-  scores
+fn plays_near(drawn: [(Song, Nearby)], origin: Moment, half_life: HalfLife) -> List<(Int, Event)> {
+  drawn.map(((song, nearby)) => (Int(song), nearby.event(origin, half_life)))
 }
 
-test "it agrees with the model" (plays: List<Play>, origin: Moment, half_life: HalfLife, wait: u8) {
-  latest = model.latest(plays.map(play => play.nearby.event(origin, half_life))) else return
-  scores = scores_of(plays, origin, half_life)
+test "it agrees with the model" (
+  drawn: List<(Song, Nearby)>,
+  origin: Moment,
+  half_life: HalfLife,
+  wait: u8,
+) {
+  plays = plays_near(drawn, origin, half_life)
+  latest = model.latest(plays.map(play => play.1)) else return
+  scores = scores_of(plays, half_life)
   expect scores.latest == latest
 
   now = latest + (half_life / 7) * Int(wait)
   for song in 0..4 {
-    events =
-      plays.filter(play => play.song == song).map(play => play.nearby.event(origin, half_life))
+    events = plays.filter(play => play.0 == song).map(play => play.1)
     expected = model.total(events, half_life, now)
     expect scores.score_at(song, now).is_near(expected, model.tolerance(events, half_life, now))
     expect scores.score(song) == scores.score_at(song, latest)
@@ -91,12 +86,12 @@ test "it agrees with the model" (plays: List<Play>, origin: Moment, half_life: H
   }
 }
 
-test "the order of arrival only changes the last digit" (drawn: List<Play>, seed: Int) {
-  var plays = drawn.filter(play => play.nearby.tenths >= 0)
-  in_order = scores_of(plays, at(1_800_000_000), 1m)
+test "the order of arrival only changes the last digit" (drawn: List<(Song, Nearby)>, seed: Int) {
+  var plays = plays_near(drawn.filter(play => play.1.tenths >= 0), at(1_800_000_000), 1m)
+  in_order = scores_of(plays, 1m)
   var rng = random.new(seed)
   rng.shuffle(edit plays)
-  shuffled = scores_of(plays, at(1_800_000_000), 1m)
+  shuffled = scores_of(plays, 1m)
   for song in 0..4 {
     expect shuffled.score(song).is_near(in_order.score(song), 1e-15 * in_order.score(song))
   }

@@ -1,8 +1,9 @@
 // Rule 2, and rule 4 for pooling: events that are split among workers, and pooled in any way.
 import decay { HalfLife }
 import random
-import ./model { Event, Nearby, at }
-import ./worker { Call, Song, Worker }
+import ./helpers { Song }
+import ./model { Event, Nearby, Spread, at }
+import ./worker { Call, Worker }
 
 // Gives each event to any of six workers, and then pools any two until there's only one.
 fn split_and_pool(plays: [(Song, Event)], half_life: HalfLife, seed: Int) -> Worker {
@@ -63,18 +64,11 @@ test "however events are split and pooled, the answers are the model's" (
   expect_as_in_model(plays, half_life, seed)
 }
 
-// As in extremes.tests, these ranges keep the model's own floats from overflowing.
-type AgeMs = Int where 0 <= it <= 60_000_000
-type Exponent = Int where -990 <= it <= 990
-
 test "so are those for values of very different sizes and ages" (
-  drawn: List<(Song, AgeMs, i16, Exponent)>,
+  drawn: List<(Song, Spread)>,
   seed: Int,
 ) {
-  plays = drawn.map(((song, age_ms, digits, exponent)) => {
-    (song, Event { time: at(0) - 1ms * age_ms, value: F64(digits).ldexp(exponent) })
-  })
-
+  plays = drawn.map(((song, spread)) => (song, spread.event()))
   expect_as_in_model(plays, 1m, seed)
 }
 

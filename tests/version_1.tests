@@ -1,12 +1,6 @@
 // Rule 12: saves that version 1 of the format wrote. Never change or remove one of these.
-import codec
 import decay { Average, Rate, Scores }
-
-const ten = Moment.from_seconds(1_799_971_200) + 10h
-
-fn from_hex(digits: Str) -> List<u8> {
-  codec.from_hex(digits.replace("\n", "")) else panic("these are pairs of hex digits")
-}
+import ./helpers { Cents, from_hex, ten }
 
 // This had 100.1 at 10:20, and -10 at 11:00.
 const average_save = """
@@ -72,8 +66,6 @@ const price_save = """
   6463617901033f00000000000000823603c6841e008098281765061b00a493d662187d823603e6e71e00809828176506
   83d02520841ba9e20000000000000000e2000000000000e83f1a22a10741259a00
   """
-
-type Cents = Decimal(2)
 
 test "a key that version 1 saved restores as any sort, until it's saved again" {
   prices = Scores<Cents>.restore(from_hex(price_save))

@@ -1,13 +1,7 @@
 // Rule 12 for version 2 of the format, which gave a rate its start, and a ranking its keys' sorts.
 // Never change or remove a save.
-import codec
 import decay { Rate, Scores }
-
-const ten = Moment.from_seconds(1_799_971_200) + 10h
-
-fn from_hex(digits: Str) -> List<u8> {
-  codec.from_hex(digits.replace("\n", "")) else panic("these are pairs of hex digits")
-}
+import ./helpers { Cents, Four, from_hex, ten }
 
 fn restored(digits: Str) -> Rate { Rate.restore(from_hex(digits)) }
 
@@ -82,9 +76,6 @@ const wide_save = """
   d02520841ba9e20000000000000000e2000000000000e83f1a24a107582123f0dc1290e01696bbad50d6e1a8a1d6061a
   0b981220f6785df641d888f8c05fd567341c27
   """
-
-type Cents = Decimal(2)
-type Four<T> = (T, T, T, T)
 
 test "rankings that version 2 saved are restored, and only with their own sorts" {
   prices = Scores<(Text, List<Cents>)>.restore(from_hex(prices_save))

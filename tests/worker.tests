@@ -1,9 +1,7 @@
 // One accumulator of each kind, so that a test can make the same calls on all three.
 import decay { Average, HalfLife, Ranked, Rate, Scores }
+import ./helpers { Song }
 import ./model { Event }
-
-// With so few keys, generated events often share one.
-pub type Song = Int where 0 <= it < 4
 
 pub data Worker { average: Average, rate: Rate, scores: Scores<Int> }
 
