@@ -1,11 +1,13 @@
 #!/bin/sh
-# Tests README.md's own lines for recovering from a timestamp in the future, since users copy them.
+# Tests README.md's own lines in a new project, since users copy them.
 set -e
 package=$PWD
 user=$(mktemp -d)
 trap 'rm -rf "$user"' EXIT
 cd "$user"
 stet new . tool empty
+
+# Adding the package checks its generic code in a way that `stet prove` doesn't.
 stet add "$package" local/decay
 
 example=$(sed -n '/^## Recovering/,/^```$/p' "$package/README.md" | sed '1,/^```stet$/d; $d; s/^/  /')
