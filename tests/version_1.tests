@@ -36,6 +36,51 @@ test "a rate that version 1 saved is restored" {
   expect rate.per_second() == 1.3863136152082394
 }
 
+// This has a half-life of a minute, and had 1 every second from 10:00 to 11:40.
+const steady_rate_save = """
+  6463617901023200000000000000833603ed44c6841e0084603b1a650683d02520841ba9e2faffffffff4f263de2727d
+  b6b402c445401b5dc4c9011b008793032803a2eb
+  """
+
+test "a rate that was saved with no start isn't inflated, whatever happens to it next" {
+  latest = ten + 100m
+  var rate = Rate.restore(from_hex(steady_rate_save)), young = Rate(1m)
+  expect rate.corrected_per_second() == 1.0057873480774726
+
+  young.add(latest + 1s)
+  match each("later event", "late event", "takes in", "is taken in", "is taken in by a new one") {
+    "later event" => rate.add(latest + 1s)
+    "late event" => rate.add(latest - 1s)
+    "takes in" => rate.take_in(young)
+    "is taken in" => {
+      young.take_in(rate)
+      rate = young
+    }
+    else => {
+      var fresh = Rate(1m)
+      fresh.take_in(rate)
+      rate = fresh
+    }
+  }
+
+  if each(false, true) { rate = Rate.restore(rate.save()) }
+  expect rate.corrected_per_second() == rate.per_second()
+  expect rate.corrected_per_second_at(latest + 2s) == rate.per_second_at(latest + 2s)
+}
+
+const empty_rate_save = """
+  6463617901022f00000000000000833603ed44c684e083d02520841ba9e20000000000000000e200000000000000003f
+  4b040000000000081b00a493d614f42639
+  """
+
+test "an empty rate that version 1 saved starts at its first event" {
+  var rate = Rate.restore(from_hex(empty_rate_save))
+  expect rate.corrected_per_second_at(ten) is none
+  rate.add(ten)
+  expect rate.corrected_per_second() is none
+  expect rate.corrected_per_second_at(ten + 1h) == 2.0 * rate.per_second_at(ten + 1h)
+}
+
 // This had 8 for Jig at 10:00, 0.1 for Réel at 10:20, 0 for Air at 11:00, and a key at 12:00 that
 // was then removed.
 const songs_save = """
