@@ -26,6 +26,19 @@ pub fn jig_and_reel() -> Scores<Text> {
   songs
 }
 
+pub fn jig_and_waltz() -> Scores<Text> {
+  var songs = Scores<Text>.new(1h)
+  songs.add("Jig", hour(11), 2.0)
+  songs.add("Waltz", hour(12), 3.0)
+  songs
+}
+
+pub fn ranking_save() -> List<u8> {
+  var songs = jig_and_reel()
+  songs.take_in(jig_and_waltz())
+  songs.save()
+}
+
 pub fn top_ten(songs: Scores<Text>) -> List<(Text, F64)> {
   songs.top(10).map(row => (row.key, row.score))
 }

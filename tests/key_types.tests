@@ -1,8 +1,8 @@
-// Restoring a ranking with another key type than the one that saved it.
+// Rule 14: restoring a ranking with another key type than the one that saved it.
 import bytes { Anywhere, Bytes }
 import decay { Scores }
 import u128 { U128 }
-import ./helpers { Cents, Four, Mills, ten }
+import ./helpers { Cents, Four, Mills, ranking_save, ten }
 
 type Tenths = Decimal(1)
 
@@ -15,6 +15,22 @@ fn save_of<K: Key + Ordered + Copy + Owned + Bytes<Anywhere>>(key: K) -> List<u8
 fn key_in<K: Key + Ordered + Copy + Owned + Bytes<Anywhere>>(saved: [u8]) -> K? {
   scores = Scores<K>.restore(saved) catch :wrong_contents { return none }
   scores.top(1)[0].key
+}
+
+test "keys are refused unless they all fit the key type" {
+  expect Scores<Int>.restore(ranking_save()) fails :wrong_contents
+
+  var numbers = Scores<Int>.new(1h)
+  expect Scores<Text>.restore(numbers.save()).key_count() == 0
+  numbers.add(255, ten)
+  expect Scores<Text>.restore(numbers.save()) fails :wrong_contents
+  expect Scores<u8>.restore(numbers.save()).score(255) == 1.0
+  numbers.add(each(-1, 256), ten)
+  expect Scores<u8>.restore(numbers.save()) fails :wrong_contents
+
+  var raw = Scores<List<u8>>.new(1h)
+  raw.add([255], ten)
+  expect Scores<Text>.restore(raw.save()) fails :wrong_contents
 }
 
 test "a decimal is refused with other places and as a whole number, even if it's zero" {

@@ -29,6 +29,15 @@ pub fn Worker.restarted(self) -> Worker {
   }
 }
 
+pub fn busy_worker() -> Worker {
+  var worker = Worker(1h)
+  for song in 0..3 {
+    worker.add(song, Event { time: model.at(1000 * song), value: F64(song) - 0.3 })
+  }
+
+  worker
+}
+
 pub type Call =
   | add(Song, Event)
   | add_near(Song, model.Nearby)

@@ -1,89 +1,11 @@
-// Rules 13 to 15: bytes that were damaged, that are of something else, or that were forged.
+// Rule 15: saves that were forged, and so have the right size and checksum.
 import bytes { Bytes }
-import crc
 import decay { Average, HalfLife, Rate, Scores }
 import sim
-import ./model { Event, at }
-import ./worker { Call, Worker }
-
-fn ranking_save() -> List<u8> {
-  var songs = Scores<Text>.new(1h), other = Scores<Text>.new(1h)
-  songs.add("Jig", at(10 * 3600), 8.0)
-  songs.add("Reel", at(11 * 3600), 1.0)
-  other.add("Jig", at(11 * 3600), 2.0)
-  other.add("Waltz", at(12 * 3600), 3.0)
-  songs.take_in(other)
-  songs.save()
-}
-
-fn busy_worker() -> Worker {
-  var worker = Worker(1h)
-  for song in 0..3 {
-    worker.add(song, Event { time: at(1000 * song), value: F64(song) - 0.3 })
-  }
-
-  worker
-}
-
-fn expect_damage_is_noticed(saved: [u8], restore: fn([u8]) fails decay.BadSave) {
-  expect restore(saved) succeeds
-  for size in 0..saved.size { expect restore(saved[..size]) fails :damaged }
-  expect restore(concat([saved, [0]])) fails :damaged
-
-  var changed = copy saved
-  for place, byte in saved {
-    for flipped in 1..=255 {
-      changed[place] = byte ^ u8(flipped)
-      expect restore(changed) fails :damaged
-    }
-
-    changed[place] = byte
-  }
-}
-
-test "a save that's cut short, added to or changed in any one byte is refused" {
-  expect_damage_is_noticed(ranking_save(), saved => { _ = Scores<Text>.restore(saved) })
-  expect_damage_is_noticed(busy_worker().average.save(), saved => { _ = Average.restore(saved) })
-  expect_damage_is_noticed(busy_worker().rate.save(), saved => { _ = Rate.restore(saved) })
-}
-
-test "a save of another kind is refused, even an empty one" {
-  Worker { average, rate, scores } = each(busy_worker(), Worker(1h))
-  for saved in [rate.save(), scores.save(), ranking_save()] {
-    expect Average.restore(saved) fails :wrong_kind
-  }
-
-  for saved in [average.save(), scores.save(), ranking_save()] {
-    expect Rate.restore(saved) fails :wrong_kind
-  }
-
-  for saved in [average.save(), rate.save()] { expect Scores<Int>.restore(saved) fails :wrong_kind }
-}
-
-test "keys are refused unless they all fit the key type" {
-  expect Scores<Int>.restore(ranking_save()) fails :wrong_contents
-
-  var numbers = Scores<Int>.new(1h)
-  expect Scores<Text>.restore(numbers.save()).key_count() == 0
-  numbers.add(255, at(0))
-  expect Scores<Text>.restore(numbers.save()) fails :wrong_contents
-  expect Scores<u8>.restore(numbers.save()).score(255) == 1.0
-  numbers.add(each(-1, 256), at(0))
-  expect Scores<u8>.restore(numbers.save()) fails :wrong_contents
-
-  var raw = Scores<List<u8>>.new(1h)
-  raw.add([255], at(0))
-  expect Scores<Text>.restore(raw.save()) fails :wrong_contents
-}
-
-// A forger knows the format, and gets the size and the checksum right.
-fn forge(kind: u8, body: [u8], version: u8 = 1) -> List<u8> {
-  var saved = concat(["dcay", [version, kind], u64(body.size).le_bytes(), body])
-  saved.put_le32(crc.crc32(0, saved))
-  saved
-}
-
-fn body_of(saved: [u8]) -> List<u8> { copy saved[14..saved.size - 4] }
+import ./forger { body_of, forge }
+import ./helpers { ranking_save }
+import ./model { at }
+import ./worker { Call, Worker, busy_worker }
 
 // These have the saved types' fields, and none of their rules.
 data RawSum { reference: Int = 1, high: F64 = 0.5, low: F64 = 0.0 }
