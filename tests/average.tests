@@ -1,3 +1,4 @@
+// An average's own calls, with rules 1, 2, 4 and 5.
 import decay { Average, HalfLife, NotFinite, TooEarly }
 import random
 import ./model { Event, Nearby, at }

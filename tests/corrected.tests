@@ -1,4 +1,4 @@
-// The corrected rate, which counts only the time since a rate's start.
+// Rule 10, and the rest of the corrected rate, which counts only the time since a rate's start.
 import decay { HalfLife, NotFinite, Rate, TooEarly }
 import random
 import ./helpers { rate_of, ten }

@@ -1,3 +1,4 @@
+// Rule 6: dropping keys with `remove` and `discard_faded`, and any mix of calls that drop keys.
 import decay { NotFinite, Scores, TooEarly }
 import ./helpers { Song }
 import ./model { Event, at }

@@ -1,4 +1,4 @@
-// On whole half-lives from 1970, small whole amounts need no rounding, so these allow none.
+// Rule 1. On whole half-lives from 1970, small whole amounts need no rounding, so these allow none.
 import decay { Average, Rate, Scores }
 import ./model { at }
 

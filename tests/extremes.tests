@@ -1,3 +1,4 @@
+// Rule 4: huge values, long runs, and the shortest and longest half-lives.
 import decay { Average, Rate, Scores }
 import ./model { Event, Spread, at }
 

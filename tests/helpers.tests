@@ -39,6 +39,8 @@ pub fn ranking_save() -> List<u8> {
   songs.save()
 }
 
+pub fn restarted(songs: Scores<Text>) -> Scores<Text> { Scores<Text>.restore(songs.save()) }
+
 pub fn top_ten(songs: Scores<Text>) -> List<(Text, F64)> {
   songs.top(10).map(row => (row.key, row.score))
 }

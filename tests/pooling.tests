@@ -1,6 +1,11 @@
-// One accumulator taking in another.
+// One accumulator taking in another, with rules 3 to 5. Where a story restarts halfway in one of
+// its runs, it also shows rule 11.
 import decay { Average, HalfLivesDiffer, Rate, Scores, TooEarly }
-import ./helpers { hour, jig_and_reel, midnight, top_ten, top_ten_at }
+import ./helpers {
+  hour, jig_and_reel, jig_and_waltz, midnight, restarted, ten_years_on, top_ten, top_ten_at,
+}
+import ./model { Event, at }
+import ./worker { Worker }
 
 test "pooled averages count each value by its weight, whichever takes in the other" {
   var first = Average(1h), second = Average(1h)
@@ -12,6 +17,10 @@ test "pooled averages count each value by its weight, whichever takes in the oth
   first.take_in(second)
   expect first.value() == 28.0 and first.weight() == 2.5 and first.latest == hour(11)
   expect (second.value(), second.weight()) == before
+
+  if each(false, true) { first = Average.restore(first.save()) }
+  first.add(hour(12), 1.0)
+  expect first.value() == 16.0 and first.weight() == 2.25
 }
 
 test "a rate counts another's events each time that it takes them in" {
@@ -49,12 +58,11 @@ test "the failure names both half-lives" {
 }
 
 test "a pooled ranking has the keys of both, each with its later time" {
-  var songs = jig_and_reel(), other = Scores<Text>.new(1h)
-  other.add("Jig", hour(11), 2.0)
-  other.add("Waltz", hour(12), 3.0)
+  var songs = jig_and_reel(), other = jig_and_waltz()
   if each(false, true) { swap(edit songs, edit other) }
 
   songs.take_in(other)
+  if each(false, true) { songs = restarted(songs) }
   expect top_ten(songs) == [("Jig", 3.0), ("Waltz", 3.0), ("Reel", 0.5)]
   expect songs.discard_after(hour(11) + 30m) == 1 and songs.latest == hour(11)
   expect top_ten(songs) == [("Jig", 6.0), ("Reel", 1.0)]
@@ -62,15 +70,19 @@ test "a pooled ranking has the keys of both, each with its later time" {
 }
 
 test "a forgotten key's time is taken in, and its events aren't" {
+  future = each(hour(100), ten_years_on)
   var songs = jig_and_reel(), other = Scores<Text>.new(1h)
-  other.add("Jig", hour(100))
+  other.add("Jig", future)
   other.remove("Jig")
+  if each(false, true) { other = restarted(other) }
+  expect other.key_count() == 0 and other.latest == future
   if each(false, true) { swap(edit songs, edit other) }
 
   songs.take_in(other)
-  expect songs.top_at(10, hour(12)) fails TooEarly { time: hour(12), latest: hour(100) }
+  expect songs.top_at(10, hour(12)) fails TooEarly { time: hour(12), latest: future }
   expect songs.discard_after(hour(12)) == 0
   expect top_ten(songs) == [("Jig", 4.0), ("Reel", 1.0)]
+  expect top_ten_at(songs, hour(12)) == [("Jig", 2.0), ("Reel", 0.5)]
 }
 
 test "another half-life is refused and changes nothing, even if either side is empty" {
@@ -114,6 +126,31 @@ test "pooled scores tie with a single event of their total" (second: u16) {
   songs.take_in(other)
   for song in ["Air", "Reel"] { songs.add(song, time, 7.0) }
   expect songs.top(3).map(row => row.key) == ["Air", "Jig", "Reel"]
+}
+
+test "2,000 doublings are undone by 2,000 half-lives" {
+  noon = each(at(12 * 3600), hour(12))
+  var worker = Worker(1h)
+  worker.scores.add(0, noon)
+  for value in [10.0, 20.0] { worker.average.add(noon, value) }
+  for _ in 0..2000 { worker.take_in(worker) }
+  if each(false, true) { worker = worker.restarted() }
+
+  later = noon + 2000 * 1h
+  expect worker.scores.score_at(0, noon) == F64.infinity()
+    and worker.scores.score_at(0, later) == 1.0
+  expect worker.average.value() == 15.0 and worker.average.weight_at(later) == 2.0
+
+  worker.add(0, Event { time: later, value: 30.0 })
+  expect worker.scores.score(0) == 31.0 and worker.average.value() == 20.0
+}
+
+test "scores that pooling has made too large for a float keep their order" {
+  var worker = Worker(1h)
+  for song in 0..4 { worker.scores.add(song, at(0), F64(song) - 1.0) }
+  for _ in 0..5000 { worker.take_in(worker) }
+  expect worker.scores.top(4).map(row => (row.key, row.score))
+    == [(3, F64.infinity()), (2, F64.infinity()), (1, 0.0), (0, -F64.infinity())]
 }
 
 test "a key that a save made infinite survives both discards, until it's removed" {

@@ -1,3 +1,4 @@
+// Rule 8: which keys `top` picks, and their order.
 import decay { HalfLife, Ranked, Scores, TooEarly }
 import ./model { Event, Nearby, at }
 

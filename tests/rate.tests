@@ -1,3 +1,4 @@
+// A rate's own calls and its plain reading, with rules 1 to 5.
 import decay { HalfLife, NotFinite, Rate, TooEarly }
 import random
 import ./helpers { rate_of }

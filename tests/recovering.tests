@@ -1,4 +1,4 @@
-// Recovering a ranking from a timestamp in the future, with `discard_after`.
+// Rules 9 and 2: recovering a ranking from a timestamp in the future, with `discard_after`.
 import decay { HalfLife, NotFinite, Scores, TooEarly }
 import random
 import ./helpers { hour, jig_and_reel, scores_of, ten_years_on, top_ten_at }

@@ -1,3 +1,4 @@
+// Adding to a ranking and reading one key's score, with rules 1, 2, 5 and 6.
 import decay { HalfLife, NotFinite, Scores, TooEarly }
 import random
 import ./helpers { Song, scores_of }

@@ -1,8 +1,8 @@
-// Rule 2, and rule 4 for pooling: events that are split among workers, and pooled in any way.
+// Rule 2: events that are split among workers, and pooled in any way.
 import decay { HalfLife }
 import random
 import ./helpers { Song }
-import ./model { Event, Nearby, Spread, at }
+import ./model { Event, Nearby, Spread }
 import ./worker { Call, Worker }
 
 // Gives each event to any of six workers, and then pools any two until there's only one.
@@ -88,28 +88,4 @@ test "a new, empty accumulator changes no answer on either side, then or later" 
   receiver.make(after)
   fresh.make(after)
   expect receiver.answers() == plain.answers() and fresh.answers() == plain.answers()
-}
-
-test "2,000 doublings are undone by 2,000 half-lives" {
-  noon = at(12 * 3600)
-  var worker = Worker(1h)
-  worker.scores.add(0, noon)
-  for value in [10.0, 20.0] { worker.average.add(noon, value) }
-  for _ in 0..2000 { worker.take_in(worker) }
-
-  later = noon + 2000 * 1h
-  expect worker.scores.score_at(0, noon) == F64.infinity()
-    and worker.scores.score_at(0, later) == 1.0
-  expect worker.average.value() == 15.0 and worker.average.weight_at(later) == 2.0
-
-  worker.add(0, Event { time: later, value: 30.0 })
-  expect worker.scores.score(0) == 31.0 and worker.average.value() == 20.0
-}
-
-test "scores that pooling has made too large for a float keep their order" {
-  var worker = Worker(1h)
-  for song in 0..4 { worker.scores.add(song, at(0), F64(song) - 1.0) }
-  for _ in 0..5000 { worker.take_in(worker) }
-  expect worker.scores.top(4).map(row => (row.key, row.score))
-    == [(3, F64.infinity()), (2, F64.infinity()), (1, 0.0), (0, -F64.infinity())]
 }
