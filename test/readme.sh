@@ -10,14 +10,23 @@ stet new . tool empty
 # Adding the package checks its generic code in a way that `stet prove` doesn't.
 stet add "$package" local/decay
 
-example=$(sed -n '/^## Recovering/,/^```$/p' "$package/README.md" | sed '1,/^```stet$/d; $d; s/^/  /')
+# Prints the first block in the language $2 under the heading that begins with $1.
+example() {
+  awk -v heading="^#+ $1" -v fence="\`\`\`$2" '
+    $0 ~ heading { is_under = 1 }
+    is_inside && $0 == "```" { exit }
+    is_inside { print }
+    is_under && $0 == fence { is_inside = 1 }
+  ' "$package/README.md"
+}
+
 cat > src/main.tests <<END
-import local/decay { Scores }
+import local/decay { Average, Scores }
 
 const now = Moment.from_seconds(1_799_971_200) + 12h
 
 fn recovered(edit songs: Scores<Text>) -> List<Text> {
-$example
+$(example Recovering stet | sed 's/^/  /')
   best.map(song => "{song.key} {song.score.to_fixed(6)}")
 }
 
@@ -40,6 +49,28 @@ test "it keeps exactly the songs that are at most five minutes ahead" (lead: Mic
   songs.add("Jig", now + each(1us * lead, 5m))
   songs.add("Waltz", now + 5m + 1us * (Int(more) + 1))
   expect recovered(edit songs).size == 1 and songs.has("Jig")
+}
+
+$(example Pooling stet)
+
+fn readings(average: Average) -> Text {
+  "{average.value()?.to_fixed(6) else "none"} {average.weight().to_fixed(6)}"
+}
+
+test "each round's pool counts each value once, and a running pool doesn't" {
+  ten = now - 2h
+  var workers = List.filled(3, Average(10s))
+  workers[0].add(ten, 30.0)
+  workers[1].add(ten + 10s, 60.0)
+  var first_pool = pooled_latency(workers.map(worker => worker.save()))
+  expect readings(first_pool) == "50.000000 1.500000"
+
+  workers[0].add(ten + 20s, 20.0)
+  saves = workers.map(worker => worker.save())
+  expect readings(pooled_latency(saves)) == "32.857143 1.750000"
+
+  for saved in saves { first_pool.take_in(Average.restore(saved)) }
+  expect readings(first_pool) == "38.000000 2.500000"
 }
 END
 stet test

@@ -134,12 +134,23 @@ test "nor do the ends of time, of the half-lives and of the floats" {
   }
 }
 
-test "downtime counts as silence, so a restored rate reads lower than a new one" {
-  var before = Rate(1m)
-  before.add(ten, 0.0)
-  for tick in 1..=60_000 { before.add(ten + 10ms * tick) }
+// This ran at 100 a second from 10:00 to 10:10.
+fn restored_steady_rate() -> Rate {
+  var rate = Rate(1m)
+  rate.add(ten, 0.0)
+  for tick in 1..=60_000 { rate.add(ten + 10ms * tick) }
+  Rate.restore(rate.save())
+}
 
-  var rates = [Rate.restore(before.save()), Rate(1m)]
+test "a restored rate reads 7% low after a tenth of a half-life, and 50% after a whole one" {
+  rate = restored_steady_rate()
+  expect [0s, 6s, 1m].map(
+    gap => rate.corrected_per_second_at(ten + 10m + gap)?.to_fixed(6) else "none"
+  ) == ["100.005776", "93.302581", "49.978461"]
+}
+
+test "downtime counts as silence, so a restored rate reads lower than a new one" {
+  var rates = [restored_steady_rate(), Rate(1m)]
   for edit rate in rates {
     rate.add(ten + 2h, 0.0)
     for tick in 1..=1000 { rate.add(ten + 2h + 10ms * tick) }

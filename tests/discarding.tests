@@ -1,6 +1,6 @@
 // Rule 6: dropping keys with `remove` and `discard_faded`, and any mix of calls that drop keys.
 import decay { NotFinite, Scores, TooEarly }
-import ./helpers { Song }
+import ./helpers { Song, ten }
 import ./model { Event, at }
 
 fn sample() -> Scores<Text> {
@@ -44,6 +44,13 @@ test "a bad threshold or an early time discards nothing" {
   expect scores.discard_faded(at(20), each(F64.nan(), F64.infinity())) fails NotFinite {}
   expect scores.discard_faded(at(19), 5.0) fails TooEarly { time: at(19), latest: at(20) }
   expect scores.key_count() == 3
+}
+
+test "a bad threshold at an early time is refused as not finite" {
+  var songs = Scores<Text>.new(1h)
+  songs.add("Jig", ten, 3.0)
+  expect songs.discard_faded(ten - 1h, F64.nan()) fails NotFinite {}
+  expect songs.has("Jig")
 }
 
 type Step = add(Song, i8, i8) | remove(Song) | discard(u8, u8) | discard_after(i8)

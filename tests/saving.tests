@@ -1,8 +1,35 @@
 // Rule 11, and rule 7 for a save's size. pooling.tests also runs its stories with a restart.
 import bytes { Bytes }
 import decay { Average, HalfLife, Rate, Scores }
-import ./helpers { hour, restarted, top_ten }
+import ./helpers { from_hex, hour, restarted, ten, top_ten }
 import ./worker { Call, Worker }
+
+// Each of these had 3 at 10:00.
+const average_save = """
+  64636179010166000000000000008636030b232741c684a685ba8a1e00c8bfd5186506e2000000000000084083d02520
+  841ba9e20000000000000000e2000000000000e03f1a23a1071b00a493d6e2000000000000084083d02520841ba9e200
+  00000000000000e2000000000000e83f1a24a1070f9e2776
+  """
+
+const rate_save = """
+  6463617902023b00000000000000843603ed44f461c6841e00c8bfd518650683d02520841ba9e20000000000000000e2
+  000000000000e83f1a24a1071e00c8bfd51865061b00a493d695b52844
+  """
+
+const songs_save = """
+  6463617902034300000000000000823603c6841e00c8bfd51865061b00a493d662434a6967823603e6e71e00c8bfd518
+  650683d02520841ba9e20000000000000000e2000000000000e83f1a24a107415f553108a5
+  """
+
+test "each kind saves as exactly these bytes" {
+  var average = Average(1h), rate = Rate(1h), songs = Scores<Text>.new(1h)
+  average.add(ten, 3.0)
+  rate.add(ten, 3.0)
+  songs.add("Jig", ten, 3.0)
+  expect average.save() == from_hex(average_save)
+  expect rate.save() == from_hex(rate_save)
+  expect songs.save() == from_hex(songs_save)
+}
 
 test "an empty average is restored with no value and no latest time" {
   restored = Average.restore(Average(1h).save())

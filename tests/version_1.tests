@@ -1,6 +1,6 @@
 // Rule 12: saves that version 1 of the format wrote. Never change or remove one of these.
 import decay { Average, Rate, Scores }
-import ./helpers { Cents, from_hex, ten }
+import ./helpers { Cents, from_hex, restarted, ten, top_ten }
 
 // This had 100.1 at 10:20, and -10 at 11:00.
 const average_save = """
@@ -104,6 +104,22 @@ test "rankings that version 1 saved are restored" {
   expect songs.discard_after(ten + 30m) == 1 and songs.latest == ten + 20m
 
   expect Scores<Int>.restore(from_hex(numbers_save)).score_at(-300, ten + 2000h) == 3.0
+}
+
+fn rounded_top_ten(songs: Scores<Text>) -> List<Text> {
+  top_ten(songs).map(((song, score)) => "{song} {score.to_fixed(6)}")
+}
+
+test "a ranking that version 1 saved keeps its times when it's taken in and saved again" {
+  var pooled = Scores<Text>.new(1h)
+  pooled.add("Jig", ten + 1h, 2.0)
+  pooled.take_in(Scores<Text>.restore(from_hex(songs_save)))
+
+  var songs = restarted(pooled)
+  expect songs.latest == ten + 2h
+  expect rounded_top_ten(songs) == ["Jig 3.000000", "Réel 0.031498", "Air 0.000000"]
+  expect songs.discard_after(ten + 30m) == 2 and songs.latest == ten + 20m
+  expect rounded_top_ten(songs) == ["Réel 0.100000"]
 }
 
 // This had 3 for 1.25, with two places. One with 3 for the whole number 125 had the same bytes.
