@@ -131,7 +131,7 @@ pub fn Average.restore(saved: [u8]) -> Average fails BadSave {
   claim if succeeds { envelope.is_wrapped(saved, :average) }
   claim never panics
 
-  average = decoded<Average>(envelope.unwrap(:average, saved))
+  average = decoded<Average>(envelope.unwrap(:average, saved).body)
   if average.weights.is_negative() { fail BadSave.wrong_contents }
   average
 }

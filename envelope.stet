@@ -11,26 +11,39 @@
 
 import crc
 
-// Saves of every version so far have to restore, as those in tests/version_1.tests do.
-const newest_version = 2
-
 const mark = "dcay"
 const header_size = 14
 const checksum_size = 4
 
-// Each kind is written as the last version that changed it, so that older packages can read it.
-pub table Kind | code: u8 | version: u8 {
-  average      | 1        | 1
-  rate         | 2        | 2
-  scores       | 3        | 2
+// What a body holds in each version of the format:
+//
+//     1   An average's is an `Average`, and a rate's is a `Rate` with no start. A ranking's is a
+//         `Heading`, and then its tallies.
+//     2   A rate's has its start too. A ranking's ends with its key type's outline (sorts.stet).
+//         Averages didn't change, so none has this version.
+//
+// A rate's start needs no column, since a field that wasn't saved is read as its default.
+// Every version has to go on restoring (rule 12), so each has its saves in tests/version_N.tests.
+pub table Version | number: u8 | has_outline: Bool {
+  one             | 1          | false
+  two             | 2          | true
 }
+
+// Each kind is written as the last version that changed it, so that older packages can read it.
+pub table Kind | code: u8 | version: Version {
+  average      | 1        | :one
+  rate         | 2        | :two
+  scores       | 3        | :two
+}
+
+pub data Contents { version: Version, body: [u8] }
 
 // Why some bytes couldn't be restored.
 pub type BadSave =
   | damaged  // They were cut short, added to or changed, or were never a save.
   | unknown_version(Int)
   | wrong_kind
-  | wrong_contents  // The keys don't fit the key type, or the save was forged.
+  | wrong_contents  // The keys are of another sort or don't fit the key type, or it was forged.
 
 BadSave is Shown {
   fn text(self) -> Text {
@@ -46,12 +59,12 @@ BadSave is Shown {
 pub fn wrap(kind: Kind, body: [u8]) -> List<u8> {
   claim result.size == body.size + 18
   claim is_wrapped(result, kind) and result[14..result.size - 4] == body
-  claim result[4] == kind.version
+  claim result[4] == kind.version.number
 
   var saved = List<u8>()
   saved.reserve(header_size + body.size + checksum_size)
   saved.extend(mark)
-  saved.push(kind.version)
+  saved.push(kind.version.number)
   saved.push(kind.code)
   saved.put_le64(u64(body.size))
   saved.extend(body)
@@ -59,24 +72,28 @@ pub fn wrap(kind: Kind, body: [u8]) -> List<u8> {
   saved
 }
 
-// Returns the body that was wrapped.
-pub fn unwrap(kind: Kind, saved: [u8]) -> [u8] fails BadSave {
+// Returns the body that was wrapped, and the version to read it as.
+pub fn unwrap(kind: Kind, saved: [u8]) -> Contents fails BadSave {
   claim succeeds == is_wrapped(saved, kind)
-  claim if succeeds { result == saved[14..saved.size - 4] }
+  claim if succeeds { result.body == saved[14..saved.size - 4] }
+  claim if succeeds { result.version.number == saved[4] }
   claim never panics
 
   if not is_intact(saved) { fail :damaged }
-  if not 1 <= saved[4] <= newest_version { fail :unknown_version(saved[4]) }
-  if saved[5] != kind.code { fail :wrong_kind }
-  if saved[4] > kind.version { fail :unknown_version(saved[4]) }
-  saved[header_size..saved.size - checksum_size]
+
+  // The version is judged before the kind, since a later one may have kinds that this one doesn't.
+  is_right_kind = saved[5] == kind.code
+  version = known_version(saved[4], if is_right_kind { kind } else { none })
+    else fail :unknown_version(saved[4])
+  if not is_right_kind { fail :wrong_kind }
+  Contents { version, body: saved[header_size..saved.size - checksum_size] }
 }
 
-// Returns the version of a save that `unwrap` has accepted.
-pub fn version_of(saved: [u8]) -> u8 {
-  require saved.size >= header_size
-
-  saved[4]
+// Returns the version with this number, if the format has one. Given a kind, it also has to be no
+// later than the one that kind is written as, since nothing says what a later body would hold.
+fn known_version(number: u8, kind: Kind?) -> Version? {
+  if kind is some(given) and number > given.version.number { return none }
+  Version.all.first_where(version => version.number == number)
 }
 
 // The size catches every cut or addition, and the checksum every change to one byte.

@@ -1,6 +1,6 @@
 test "a body comes back as it was wrapped, and only as its own kind" (kind: Kind, body: List<u8>) {
   saved = wrap(kind, body)
-  expect unwrap(kind, saved) == body
+  expect unwrap(kind, saved).body == body and unwrap(kind, saved).version == kind.version
   for other in Kind.all.filter(other => other != kind) {
     expect unwrap(other, saved) fails :wrong_kind
   }
@@ -18,7 +18,8 @@ test "an intact save of any other version is refused by its number" {
     saved[4] = u8(number)
     saved.put_le32(crc.crc32(0, saved))
     if number == 1 or (number == 2 and kind != :average) {
-      expect unwrap(kind, saved) == "body".bytes
+      Contents { version, body } = unwrap(kind, saved)
+      expect body == "body".bytes and version.number == number
     } else {
       expect unwrap(kind, saved) fails :unknown_version(reported) and reported == number
     }

@@ -8,12 +8,16 @@ pub proof fn int_keys_are_restored_as_saved(scores: Scores<Int>) {
   claim identical(Scores<Int>.restore(scores.save()), scores)
 
   maps_go_by_entries()
+  prove Scores<Int>.restore(scores.save()) succeeds
+  prove Scores<Int>.restore(scores.save()).key_count() == scores.key_count()
 }
 
 pub proof fn text_keys_are_restored_as_saved(scores: Scores<Text>) {
   claim identical(Scores<Text>.restore(scores.save()), scores)
 
   maps_go_by_entries()
+  prove Scores<Text>.restore(scores.save()) succeeds
+  prove Scores<Text>.restore(scores.save()).key_count() == scores.key_count()
 }
 
 // Rule 15.

@@ -138,7 +138,7 @@ pub fn Rate.restore(saved: [u8]) -> Rate fails BadSave {
   claim if succeeds { envelope.is_wrapped(saved, :rate) }
   claim never panics
 
-  decoded<Rate>(envelope.unwrap(:rate, saved))
+  decoded<Rate>(envelope.unwrap(:rate, saved).body)
 }
 
 // The area under one event's fading weight is half_life / ln 2. So that's the sum at which a stream

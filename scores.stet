@@ -215,9 +215,9 @@ pub fn Scores.discard_after(edit self, time: Moment) -> ignorable Size {
   before - @tallies.size
 }
 
-// A ranking's save is this, then its tallies, and from version 2 on its key type's outline. Scores
-// has no line for Bytes, since `stet add` can't prove the reader and the writer that it would get,
-// and so would reject the package.
+// A ranking's body begins with this, and `envelope.Version` says what follows. Scores has no line
+// for Bytes, since `stet add` can't prove the reader and the writer that it would get, and so would
+// reject the package.
 data Heading is Bytes { half_life: HalfLife, latest: Moment? }
 
 // Returns bytes from which `Scores<K>.restore` makes this very ranking again. Whole numbers, text
@@ -235,22 +235,58 @@ pub fn Scores.restore<K: Key + Ordered + Copy + Owned + Bytes<Anywhere>>(saved: 
     fails BadSave {
   claim if succeeds { envelope.is_wrapped(saved, :scores) }
 
-  body = envelope.unwrap(:scores, saved)
-  var at = 0
-  Heading { half_life, latest } =
-    bytes.try_decode_at<Heading>(body, edit at) else fail :wrong_contents
-  tallies = bytes.try_decode_at<Map<K, Tally>>(body, edit at) else fail :wrong_contents
-  if envelope.version_of(saved) >= 2 {
-    outline = bytes.try_decode_at<List<u8>>(body, edit at) else fail :wrong_contents
-    if tallies.size > 0 and not sorts.agree(outline, sorts.outline<K>) { fail :wrong_contents }
+  parts = read_parts<K>(envelope.unwrap(:scores, saved)) else fail :wrong_contents
+  if not (parts.has_right_sorts() and parts.has_possible_times()) { fail :wrong_contents }
+
+  Parts { heading, tallies, .. } = take parts
+  Scores { half_life: heading.half_life, latest: heading.latest, tallies }
+}
+
+// A ranking's body as it was read, before it has been checked.
+type Parts<K: Key + Owned> { heading: Heading, tallies: Map<K, Tally>, outline: List<u8>? }
+
+// Returns none unless the body is exactly the parts that its version has.
+fn read_parts<K: Key + Owned + Bytes<Anywhere>>(contents: envelope.Contents) -> Parts<K>? {
+  // Whatever `save` writes is read back, which rule 11 rests on.
+  claim every heading: Heading, tallies: Map<K, Tally>, outline: List<u8> {
+    if contents.version.has_outline and is_body_of(contents.body, heading, tallies, outline) {
+      result is some(parts)
+        and identical(parts.heading, heading)
+        and bytes.is_copy(some(parts.tallies), tallies)
+        and parts.outline == some(outline)
+    }
   }
 
-  if at != body.size { fail :wrong_contents }
-  if not tallies.all((_, tally) => latest is some(last) and tally.latest <= last) {
-    fail :wrong_contents
-  }
+  envelope.Contents { version, body } = contents
+  var at = 0, outline: List<u8>? = none
+  heading = try bytes.try_decode_at<Heading>(body, edit at)
+  tallies = try bytes.try_decode_at<Map<K, Tally>>(body, edit at)
+  if version.has_outline { outline = try bytes.try_decode_at<List<u8>>(body, edit at) }
+  if at == body.size { Parts { heading, tallies, outline } } else { none }
+}
 
-  Scores { half_life, latest, tallies }
+spec fn is_body_of<K: Key + Owned + Bytes<Anywhere>>(
+  body: [u8],
+  heading: Heading,
+  tallies: Map<K, Tally>,
+  outline: List<u8>,
+) -> Bool {
+  bytes.is_lossless<Map<K, Tally>>()
+    and bytes.fits(heading)
+    and bytes.fits(tallies)
+    and bytes.fits(outline)
+    and body == bytes.written(heading) + bytes.written(tallies) + bytes.written(outline)
+}
+
+// Rule 14. With no outline there's nothing to compare, and with no keys there's nothing to misread.
+fn Parts.has_right_sorts<K: Key + Owned + Bytes<Anywhere>>(self) -> Bool {
+  outline = @outline else return true
+  @tallies.size == 0 or sorts.agree(outline, sorts.outline<K>)
+}
+
+// This is what the claims below `Scores` say, which only a forged save can break.
+fn Parts.has_possible_times(self) -> Bool {
+  @tallies.all((_, tally) => @heading.latest is some(last) and tally.latest <= last)
 }
 
 fn Scores.as_of(self, key: K, time: Moment) -> F64 {
