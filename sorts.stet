@@ -59,62 +59,78 @@ table sort_by_name(full_name: Str) -> Str? {
   else                      => none
 }
 
-// Returns whether keys that were saved with one outline may be restored with another.
+// Returns whether keys that were saved with one outline may be restored with another. They may if
+// the sorts that are in the same place are equal.
 pub fn agree(saved: [u8], wanted: [u8]) -> Bool {
   claim if saved == wanted { result }
   claim never panics
 
   if saved == wanted { return true }
+
+  // A real save would have a hash in place of this. Reading a forged one that's deeply nested could
+  // take time and memory out of proportion to its length (rule 15).
   if saved.size > longest_outline { return false }
 
   // A hash doesn't say where two outlines differ, so any sort in the other might be the wrong one.
   if saved.starts_with("#") or wanted.starts_with("#") {
-    return has_no_sort(saved) or has_no_sort(wanted)
+    return not saved.any(is_sort) or not wanted.any(is_sort)
   }
 
-  every_sort(wanted, (place, sort) => {
-    every_sort(
-      saved,
-      (saved_place, saved_sort) => sort == saved_sort or not meet(place, saved_place),
-    )
-  })
-}
+  // Each place is worked out as its letter is reached, since a list of them all could take far more
+  // memory than a forged outline does.
+  var our_place = List<Step>(), their_place = List<Step>()
+  for at, ours in wanted {
+    invariant is_within(our_place, at)
 
-fn has_no_sort(letters: [u8]) -> Bool { every_sort(letters, (_, _) => false) }
+    move_on(edit our_place, ours)
+    if not is_sort(ours) { continue }
 
-// The way from a tuple to one of its parts, or from a list to all of its items.
-type Step = part(Int) | items
+    their_place.clear()
+    for their_at, theirs in saved {
+      invariant is_within(their_place, their_at)
 
-// Returns whether `holds` is true of each sort in an outline, and the steps that lead to it.
-fn every_sort(letters: [u8], holds: fn([Step], u8) -> Bool) -> Bool {
-  var place = List<Step>()
-  for at, letter in letters {
-    invariant every step in place {
-      if step is :part(index) { index <= at }
-    }
-
-    match letter {
-      '(' | '[' => {
-        place.push(if letter == '(' { :part(0) } else { :items })
-        continue
+      move_on(edit their_place, theirs)
+      if is_sort(theirs) and ours != theirs and is_same_place(our_place, their_place) {
+        return false
       }
-      ')' | ']' => { _ = place.pop() }
-      '_' => {}
-      else => if not holds(place, letter) { return false }
     }
-
-    if place.last() is some(:part(index)) { place[place.size - 1] = :part(index + 1) }
   }
 
   true
 }
 
-// A tuple can be read as a list, and a list as a tuple, so a list's items meet each of its parts.
-fn meet(one: [Step], other: [Step]) -> Bool {
+fn is_sort(letter: u8) -> Bool { letter is not ('(' | ')' | '[' | ']' | '_') }
+
+// The way from a tuple to one of its parts, counted from 1, or from a list to all of its items.
+type Step = part(Int) | items
+
+// A tuple can be read as a list, and a list as a tuple, so a list's items are in the same place as
+// each of a tuple's parts.
+fn is_same_place(one: [Step], other: [Step]) -> Bool {
   if one.size != other.size { return false }
   for depth, step in one {
     if step is :part(ours) and other[depth] is :part(theirs) and ours != theirs { return false }
   }
 
   true
+}
+
+// Moves a place on to an outline's next letter.
+inline fn move_on(edit place: List<Step>, letter: u8) {
+  if letter is ')' | ']' {
+    _ = place.pop()
+    return
+  }
+
+  // Any other letter begins the next part of the tuple that it's in.
+  if place.last() is some(:part(count)) { place[place.size - 1] = :part(count + 1) }
+  if letter == '(' { place.push(:part(0)) }
+  if letter == '[' { place.push(:items) }
+}
+
+// No tuple has more parts than there have been letters, so counting them can't overflow.
+spec fn is_within(place: [Step], letter_count: Int) -> Bool {
+  every step in place {
+    if step is :part(count) { count <= letter_count }
+  }
 }
