@@ -1,5 +1,5 @@
-// A sum whose terms each halve with every half-life that passes. All of the package's arithmetic on
-// time is here.
+// A sum whose terms each halve with every half-life that passes. All three accumulators fade by it.
+// Turning a sum into a rate per second, and correcting that for a rate's start, is in rate.stet.
 //
 // The usual way to keep such a sum is to multiply it by a decay factor at each event. That rounds
 // once for each gap between events, so its answer drifts and depends on their order. Here time is
@@ -118,7 +118,13 @@ pub fn Sum.plus(self, at: Position, amount: Finite) -> Sum {
   sum
 }
 
-const two_to_the_32 = F64(1 << 32)
+// Pooling shrinks a sum whose high part is over this. The claim on Sum would allow more, but
+// another limit would change the bytes that a large pool saves as.
+const largest_unshrunk = 1e15
+
+// It does so by moving the reference on, which halves the sum for each period.
+const shrink_periods = 32
+const shrink_divisor = F64(1 << shrink_periods)
 
 // Adds all of another sum's terms.
 pub fn Sum.take_in(edit self, other: Sum) {
@@ -157,11 +163,11 @@ pub fn Sum.take_in(edit self, other: Sum) {
 
   // One term is too small to change a large float, but another sum can double it again and again.
   // So a large sum moves its reference on. At the last reference it's infinite at any time anyway.
-  if high.abs() <= 1e15 {
+  if high.abs() <= largest_unshrunk {
     self = Sum { reference, high, low }
   } else {
-    moved = min(reference + 32, last_reference)
-    self = Sum { reference: moved, high: high / two_to_the_32, low: low / two_to_the_32 }
+    moved = min(reference + shrink_periods, last_reference)
+    self = Sum { reference: moved, high: high / shrink_divisor, low: low / shrink_divisor }
   }
 }
 

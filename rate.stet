@@ -40,9 +40,8 @@ pub fn Rate.add(edit self, time: Moment, amount: F64 = 1.0) fails NotFinite {
   claim never allocates
 
   accepted = finite(amount)
-  @start = @start_with(time)
+  @cover_times(time, time)
   @amounts.add(Position(time, @half_life), accepted)
-  @latest = later_of(@latest, time)
 }
 
 // Counts all of another rate's events too, even if they have been taken in before.
@@ -58,9 +57,8 @@ pub fn Rate.take_in(edit self, other: Rate) fails HalfLivesDiffer {
 
   refuse_if_different(@half_life, other.half_life)
   latest = other.latest else return
-  @start = @start_with(other.start)
+  @cover_times(other.start, latest)
   @amounts.take_in(other.amounts)
-  @latest = later_of(@latest, latest)
 }
 
 // Returns the rate just after the latest event, or 0 if there have been none. Only `per_second_at`
@@ -150,12 +148,14 @@ fn Rate.as_of(self, time: Moment) -> F64 {
 fn Rate.corrected_as_of(self, time: Moment) -> F64? {
   start = @start else return @as_of(time)
   if time == start { return none }
-  scaled_up(@as_of(time), settled_share(time - start, @half_life))
+  divided_by_share(@as_of(time), settled_share(time - start, @half_life))
 }
 
+// How much of a steady stream the plain rate shows.
 type Share = F64 where 0.0 < it <= 1.0
 
-fn scaled_up(plain: F64, share: Share) -> F64 {
+// This division is a function so that rule 10 can be proved of it alone, for any two numbers.
+fn divided_by_share(plain: F64, share: Share) -> F64 {
   claim identical(result, plain / share)
   claim if not plain.is_nan() { not result.is_nan() }
   claim if plain < 0.0 { result <= plain }
@@ -165,18 +165,25 @@ fn scaled_up(plain: F64, share: Share) -> F64 {
   plain / share
 }
 
-// Returns 1 - 2^-n after n half-lives, which is how much of a steady stream the plain rate shows.
-// Subtracting from 1 would lose every digit when n is tiny, and `expm1` loses none.
+// Returns the share after n half-lives, which is 1 - 2^-n. Subtracting from 1 would lose every
+// digit when n is tiny, and `expm1` loses none.
 fn settled_share(elapsed: Duration, half_life: HalfLife) -> Share {
   // By now it would round to 1 anyway.
   if elapsed / half_life >= 60 { return 1.0 }
   -(-ln_2 * (F64(elapsed.micros()) / F64(half_life.micros()))).expm1()
 }
 
-// Returns what the start becomes when events with another start are counted too.
-fn Rate.start_with(self, other: Moment?) -> Moment? {
-  if @latest is none { other } else { min(try @start, try other) }
+// Widens `start` and `latest` to cover more events. They move together, since only the old `latest`
+// tells a rate that has had no events from one that has run for ever.
+fn Rate.cover_times(edit self, start: Moment?, latest: Moment) {
+  proved require if start is some(first) { first <= latest }
+
+  @start = if @latest is none { start } else { earlier_start(@start, start) }
+  @latest = later_of(@latest, latest)
 }
+
+// Events with no start have run for ever, which is earlier than any time.
+fn earlier_start(one: Moment?, other: Moment?) -> Moment? { min(try one, try other) }
 
 // The claims use these.
 

@@ -117,9 +117,9 @@ proof fn scaling_keeps_total(high: F64, low: F64, a: F64, b: F64, c: F64, d: F64
   require are_parts(a, b), are_parts(c, d), high.abs() <= 3e24, low.abs() <= 1e11
   require is_split_of(high, low, a, b, c, d)
 
-  claim are_parts(high / two_to_the_32, low / two_to_the_32)
+  claim are_parts(high / shrink_divisor, low / shrink_divisor)
   claim is_total_of(high + low, a, b, c, d)
-  claim is_total_of((high / two_to_the_32 + low / two_to_the_32) * 4_294_967_296.0, a, b, c, d)
+  claim is_total_of((high / shrink_divisor + low / shrink_divisor) * 4_294_967_296.0, a, b, c, d)
 
   sizes = a.abs() + b.abs() + c.abs() + d.abs()
   prove high.abs() <= 1.001 * sizes + 1e-40

@@ -3,34 +3,34 @@
 
 part of fading
 
-// What's left of 1 after so many half-lives.
-spec fn share(half_lives: Int) -> F64 {
+// What's left of 1 after n half-lives, which is 2^-n.
+spec fn fade_factor(half_lives: Int) -> F64 {
   if half_lives >= 1023 { 0.0 } else { two_to_the(-half_lives) }
 }
 
-proof fn share_halves(n: Int) {
+proof fn fade_factor_halves(n: Int) {
   require n >= 0
 
-  claim 0.0 <= share(n) <= 1.0
-  claim (share(n + 1) - 0.5 * share(n)).abs() <= 1e-30
+  claim 0.0 <= fade_factor(n) <= 1.0
+  claim (fade_factor(n + 1) - 0.5 * fade_factor(n)).abs() <= 1e-30
 
   power_has_bits(-n)
   power_has_bits(-n - 1)
 }
 
-proof fn shares_multiply(m: Int, n: Int) {
+proof fn fade_factors_multiply(m: Int, n: Int) {
   require m >= 0, n >= 0
   decreases n
 
-  claim (share(m) * share(n) - share(m + n)).abs() <= 1e-14
+  claim (fade_factor(m) * fade_factor(n) - fade_factor(m + n)).abs() <= 1e-14
 
-  share_halves(m)
-  share_halves(n)
-  share_halves(m + n)
+  fade_factor_halves(m)
+  fade_factor_halves(n)
+  fade_factor_halves(m + n)
   if n > 0 {
-    shares_multiply(m, n - 1)
-    share_halves(n - 1)
-    share_halves(m + n - 1)
+    fade_factors_multiply(m, n - 1)
+    fade_factor_halves(n - 1)
+    fade_factor_halves(m + n - 1)
   }
 }
 
@@ -42,11 +42,11 @@ spec fn age_of(at: Position, amount: Finite, reference: Int) -> Int {
 
 // What's left of a sum, or of an event, as of a reference.
 spec fn rest_of(sum: Sum, reference: Int) -> F64 {
-  total_of(sum) * share(reference - sum.reference)
+  total_of(sum) * fade_factor(reference - sum.reference)
 }
 
 spec fn rest_of_event(at: Position, amount: Finite, reference: Int) -> F64 {
-  term_of(at, amount) * share(age_of(at, amount, reference))
+  term_of(at, amount) * fade_factor(age_of(at, amount, reference))
 }
 
 proof fn one_event(sum: Sum, at: Position, amount: Finite) {
@@ -60,9 +60,9 @@ proof fn one_event(sum: Sum, at: Position, amount: Finite) {
   claim (total_of(after) - (rest + added)).abs() <= 3e-14 * size_of(sum)
   claim size_of(after) <= 3.1 * size_of(sum)
 
-  kept = share(after.reference - sum.reference)
-  share_halves(after.reference - sum.reference)
-  share_halves(age_of(at, amount, after.reference))
+  kept = fade_factor(after.reference - sum.reference)
+  fade_factor_halves(after.reference - sum.reference)
+  fade_factor_halves(age_of(at, amount, after.reference))
   prove amount.frexp().0.abs() <= 1.0
   prove term_of(at, amount).abs() <= 2.0
   prove added.abs() <= 2.0
@@ -93,20 +93,23 @@ proof fn two_events(sum: Sum, at: Position, amount: Finite, other_at: Position, 
   one_event(between, other_at, other)
   size = size_of(sum)
   gap = after.reference - between.reference
-  share_halves(gap)
+  fade_factor_halves(gap)
   fading_twice(total_of(sum), between.reference - sum.reference, gap, size)
   fading_twice(term_of(at, amount), age_of(at, amount, between.reference), gap, size)
   old_rest = rest_of(sum, between.reference)
   old_first = rest_of_event(at, amount, between.reference)
-  prove identical(rest, total_of(sum) * share(between.reference - sum.reference + gap))
-  prove identical(first, term_of(at, amount) * share(age_of(at, amount, between.reference) + gap))
+  prove identical(rest, total_of(sum) * fade_factor(between.reference - sum.reference + gap))
+  prove identical(
+    first,
+    term_of(at, amount) * fade_factor(age_of(at, amount, between.reference) + gap),
+  )
   prove first.abs() <= 2.0
-  fading_distributes(total_of(between), old_rest, old_first, share(gap), size)
+  fading_distributes(total_of(between), old_rest, old_first, fade_factor(gap), size)
   errors_add_up(
     total_of(after),
-    total_of(between) * share(gap),
-    old_rest * share(gap),
-    old_first * share(gap),
+    total_of(between) * fade_factor(gap),
+    old_rest * fade_factor(gap),
+    old_first * fade_factor(gap),
     rest,
     first,
     second,
@@ -120,13 +123,14 @@ proof fn two_events(sum: Sum, at: Position, amount: Finite, other_at: Position, 
 proof fn fading_twice(number: F64, m: Int, n: Int, size: F64) {
   require m >= 0, n >= 0, 2.0 <= size <= 1e25, number.abs() <= 1.001 * size
 
-  claim (number * share(m) * share(n) - number * share(m + n)).abs() <= 2e-14 * size
-  claim (number * share(m + n)).abs() <= 1.01 * size and 0.0 <= share(m + n) <= 1.0
+  claim (number * fade_factor(m) * fade_factor(n) - number * fade_factor(m + n)).abs()
+    <= 2e-14 * size
+  claim (number * fade_factor(m + n)).abs() <= 1.01 * size and 0.0 <= fade_factor(m + n) <= 1.0
 
-  share_halves(m)
-  shares_multiply(m, n)
-  share_is_no_larger(number, share(m + n))
-  product_regroups(number, share(m), share(n), share(m + n), size)
+  fade_factor_halves(m)
+  fade_factors_multiply(m, n)
+  fading_never_enlarges(number, fade_factor(m + n))
+  product_regroups(number, fade_factor(m), fade_factor(n), fade_factor(m + n), size)
 }
 
 proof fn product_regroups(number: F64, a: F64, b: F64, both: F64, size: F64) {
@@ -136,7 +140,7 @@ proof fn product_regroups(number: F64, a: F64, b: F64, both: F64, size: F64) {
   claim (number * a * b - number * both).abs() <= 2e-14 * size
 }
 
-proof fn share_is_no_larger(number: F64, part: F64) {
+proof fn fading_never_enlarges(number: F64, part: F64) {
   require number.abs() <= 1e30, 0.0 <= part <= 1.0
 
   claim (number * part).abs() <= 1.001 * number.abs() + 1e-30
