@@ -286,7 +286,7 @@ gives the same answers in any order of arrival or pooling is only tested.
   two, and an average's range covers both. A ranking's other keys are left as they were.
 - Pooling averages or rates never allocates.
 
-**Saving** (envelope.stet and proved.stet)
+**Saving** (envelope.stet and saving_laws.stet)
 - Restoring a save as the same type gives the very value that was saved, for a `Rate`, for `Scores`
   with `Int` or `Text` keys, and for an `Average` whose weight isn't negative.
 - Only bytes with the right version, kind, size and checksum are restored. So a save is refused if
@@ -294,7 +294,7 @@ gives the same answers in any order of arrival or pooling is only tested.
 - No bytes make `restore` panic, for those same types. What it accepts meets the types' rules, so
   the other proofs cover it too, and no read is NaN.
 
-**The sums behind them** (fading.stet and laws.stet)
+**The sums behind them** (fading.stet and fading_laws.stet)
 - They never overflow or become NaN, whatever the times, the values or the number of events or
   poolings. A read can still be infinite, if the answer is too large for a float.
 - Each is held as of a reference time. An `add` only moves that forward, to the same place in any

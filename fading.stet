@@ -7,7 +7,7 @@
 // of them, the reference. Moving the reference by whole periods only changes a float's exponent,
 // which is exact, and what an event contributes doesn't depend on the events that came before it.
 
-part laws, proofs/fading, proofs/order
+part fading_laws, proofs/rounding_lemmas, proofs/order_lemmas
 
 import bytes { Bytes }
 

@@ -1,4 +1,4 @@
-// Lemmas about powers of two, and about the rounding in one add.
+// Lemmas about powers of two, and about the rounding in one add or one pooling.
 
 part of fading
 

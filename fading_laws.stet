@@ -1,5 +1,6 @@
-// Rules about several calls. They're stated for a Sum, since the claims on Average, Rate and Scores
-// say that each event goes to `Sum.plus`, and that each read comes from a Sum.
+// Rules 1 and 2, which are about several calls. They're stated for a Sum, since the claims on
+// Average, Rate and Scores say that each event goes to `Sum.plus`, and that each read comes from a
+// Sum.
 
 part of fading
 
