@@ -26,11 +26,15 @@ fn series(count: Int, gap: Duration) -> F64 {
 
 data WrongAnswer {}
 
+fn report_error(title: Str, answer: F64, expected: F64) {
+  error = (answer / expected - 1.0).abs()
+  Console.print("{title}, relative error {error}")
+  if not error <= 2e-15 { fail WrongAnswer {} }
+}
+
 fn report(title: Str, began: MonotonicTime, answer: F64, expected: F64) {
   nanoseconds = (Clock.monotonic() - began).micros() * 1000 / event_count
-  error = (answer / expected - 1.0).abs()
-  Console.print("{title}: {nanoseconds} ns an event, relative error {error}")
-  if not error <= 2e-15 { fail WrongAnswer {} }
+  report_error("{title}: {nanoseconds} ns an event", answer, expected)
 }
 
 // The values alternate, and end on the second.
@@ -57,7 +61,7 @@ fn run_rate(order: Order) {
 
   half_lives = F64(event_count - 1) / F64(half_life.ms())
   corrected = rate.corrected_per_second() else fail WrongAnswer {}
-  report("  corrected", began, corrected, expected / (1.0 - 0.5.pow(half_lives)))
+  report_error("  corrected", corrected, expected / (1.0 - 0.5.pow(half_lives)))
 }
 
 // The keys take turns, so the last key has the latest events and the highest score.
