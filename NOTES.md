@@ -31,7 +31,8 @@ Comments cite these by number.
     one of another kind or of an unknown version.
 14. A ranking's save is refused if its keys don't fit the key type. One of version 2 never restores
     with a key turned into another sort, however deep in tuples or lists. The sorts are whole
-    numbers, decimals (one for each number of places), characters, truth values, durations and times.
+    numbers, decimals (one for each number of places), characters, truth values, durations and
+    times.
 15. No bytes make restoring panic, or take memory out of proportion to their length. If they're
     accepted, no read is NaN, no weight is negative, and every call works.
 
@@ -47,6 +48,11 @@ Comments cite these by number.
 - It's rounding when huge amounts that cancel take a small one with them. At one time,
   `F64.max_value()`, its negative and 1 give a score of 0, and so can 1, 1e40 and -1e40. So a huge
   amount is no way to pin a key and later unpin it.
+- Two scores that read the same tie, even if they differ a little. So a pair like 0.1 + 0.2 and 0.3
+  may tie at one time and not at another. Time alone swaps no keys but those within rounding.
+- Scores that are too small or too large for a float (under 2.3e-308 in size, or infinite) keep
+  their true order in a ranking, even after they have faded to 0.
+- A key's own time is pooled too, so `discard_after` recovers from a timestamp that was taken in.
 - To keep a score for each float, use `x.ordered_bits()` as the key. It has the same order, but
   makes two keys of 0.0 and -0.0.
 - A rate that version 1 saved with no events restores as a new one.
