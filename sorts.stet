@@ -117,6 +117,8 @@ fn is_same_place(one: [Step], other: [Step]) -> Bool {
 
 // Moves a place on to an outline's next letter.
 inline fn move_on(edit place: List<Step>, letter: u8) {
+  proved require if place.last() is some(:part(count)) { count < Int.max_value() }
+
   if letter is ')' | ']' {
     _ = place.pop()
     return
