@@ -117,15 +117,13 @@ fn is_same_place(one: [Step], other: [Step]) -> Bool {
 
 // Moves a place on to an outline's next letter.
 inline fn move_on(edit place: List<Step>, letter: u8) {
-  proved require if place.last() is some(:part(count)) { count < Int.max_value() }
-
   if letter is ')' | ']' {
     _ = place.pop()
     return
   }
 
   // Any other letter begins the next part of the tuple that it's in.
-  if place.last() is some(:part(count)) { place[place.size - 1] = :part(count + 1) }
+  if edit place.last() is some(:part(count)) { count += 1 }
   if letter == '(' { place.push(:part(0)) }
   if letter == '[' { place.push(:items) }
 }
